@@ -1,0 +1,42 @@
+// Tests of the whole server. The first three find each route by themselves.
+import server/access_test { Customer }
+import server/request_search
+import server/scenarios { anonymous, day, wait }
+import server/two_worlds
+import ./helpers { add_reader, log_in, sign_up, with_server }
+
+fn set_up_library(name: Str) -> Customer {
+  (library, spare) = (sign_up(name), log_in(name))
+  _ = add_reader(library, name)
+  Customer { people: [library], leavers: [(spare, spare.new_request("POST", "/logout", ""))] }
+}
+
+test "each route keeps libraries apart" with scenarios {
+  set_time_limit(5m)
+  access_test.run(with_server, set_up_library)
+}
+
+// This fails if a request breaks a rule in state.stet, causes a panic or gets a 500.
+test "no sequence of requests breaks a rule" (seed: request_search.Seed) with scenarios {
+  request_search.run(with_server, seed, set_up_library)
+}
+
+test "nobody else can tell that a library has a reader" with scenarios {
+  two_worlds.run(with_server, worlds => {
+    (elm, oak) = (set_up_library("elm").people[0], set_up_library("oak").people[0])
+    _ = worlds.secretly(
+      owner: elm,
+      outsiders: [oak, anonymous()],
+      () => elm.post("/readers", `{"name":"Ada"}`),
+    )
+  })
+}
+
+test "an old session needs the password to delete the account" with scenarios {
+  with_server(() => {
+    elm = sign_up("elm")
+    wait(day)
+    expect elm.delete("/me").status() == 403
+    expect elm.call("DELETE", "/me", `{"password":"elm password"}`).status() == 204
+  })
+}

@@ -1,0 +1,50 @@
+// The stored data, and the rules that it follows. Rows are kept in memory, and each change is
+// synced to a log on disk before its response is sent.
+import server/private_rows { Private }
+import server/saved_state { Tx }
+import server/store
+
+const max_readers = 10_000
+
+pub type Name = Text
+  where 1 <= it.char_count() <= 100 and not it.is_blank(), "must have 1 to 100 characters"
+
+pub data Reader { name: Name }
+
+// Every key begins with the id of the library's account, and ends with the row's own id.
+pub type State { pub readers: store.Table<(Text, Text), Private<Reader>> = store.Table() }
+pub State is store.Tables
+
+pub const database = saved_state.Database<State>.new()
+
+// Deletes the records of a library that has closed its account. The change is made as that library.
+pub fn State.remove_member(edit self, edit tx: Tx, _member_id: Str) {
+  State { readers: _ } = self  // A new table won't compile until it's listed here.
+  _ = @readers.remove_range(:under(tx.user_id))
+}
+
+pub State is saved_state.Stored {
+  keeps_members = true
+
+  // This runs after every change. If a rule is broken, nothing is saved.
+  fn rules(before: State, after: State, edit tx: Tx) {
+    State { readers } = after  // A new table won't compile until it's listed here.
+    library = copy tx.user_id
+
+    own_readers =
+      readers.all_changes(before.readers, (key, _, row) => may_save(library, key.0, row))
+    tx.guard_rule("a library changes only its own readers", own_readers)
+
+    tx.guard_rule(
+      "a library's readers are within its quota",
+      readers.count_under(library) <= max_readers,
+      message: "This library has too many readers.",
+    )
+  }
+}
+
+// A row has to be under the library's own key, and readable by that library alone. A row that's
+// being removed is none.
+fn may_save<T>(library: Str, key_owner: Str, row: Private<T>?) -> Bool {
+  key_owner == library and (row is none or row?.owner == library)
+}

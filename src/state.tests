@@ -1,0 +1,38 @@
+// These tests break each rule in `State.rules` on purpose. The routes never do, so nothing else
+// would notice if a rule were weakened or removed.
+
+// Returns whether the rules let `library` make this edit, starting from a State in which the
+// library "elm" has one reader.
+fn is_allowed(library: Str, make_edit: fn(edit State)) -> Bool {
+  var before = State {}
+  add_reader(edit before, "elm", 0)
+  var after = copy before, tx = saved_state.fake_tx(library, Moment.epoch())
+  make_edit(edit after)
+  saved_state.run_rules(before, after, edit tx)
+  tx.broken_rule is none
+}
+
+fn ada() -> Reader { Reader { name: "Ada" } }
+
+fn add_reader(edit state: State, library: Str, number: Int) {
+  state.readers.put((library, "{number}"), Private(library, ada()))
+}
+
+test "a library changes only its own readers" {
+  expect is_allowed("elm", state => state.readers.remove(("elm", "0")))
+  expect not is_allowed("oak", state => state.readers.remove(("elm", "0")))
+  expect not is_allowed("oak", state => add_reader(edit state, "elm", 1))
+  expect not is_allowed("oak", state => state.readers.insert(("oak", "1"), Private("elm", ada())))
+}
+
+test "a library has at most 10,000 readers" {
+  expect is_allowed("elm", state => for i in 1..10_000 { add_reader(edit state, "elm", i) })
+  expect not is_allowed("elm", state => for i in 1..10_001 { add_reader(edit state, "elm", i) })
+}
+
+test "a closed library's records are deleted, and nobody else's are" {
+  var state = State {}, tx = saved_state.fake_tx("elm", Moment.epoch())
+  for library in ["elm", "oak"] { add_reader(edit state, library, 0) }
+  state.remove_member(edit tx, "elm")
+  expect state.readers.all().keys() == [("oak", "0")]
+}
