@@ -1,0 +1,40 @@
+// A screen as a reader sees it, and how to carry a length from one screen to another.
+//
+// How large something looks depends on its length divided by its distance from the eye. For
+// `pixels` on a screen that's pixels * width_mm / (width_px * distance_mm). This module never works
+// out that fraction, so the only rounding is the last step, to a whole pixel.
+
+pub type Millimeters = Int where 10 <= it <= 10_000
+pub type Resolution = Int where 100 <= it <= 20_000
+
+// A length on the screen that a trial uses. It leaves room for a line to be taller than its font.
+pub type Pixels = Int where 0 <= it <= 100_000
+
+// Pixels are square, and are those in which the device's font size is set.
+pub data Screen {
+  width_mm: Millimeters,
+  width_px: Resolution,
+  height_px: Resolution,
+  distance_mm: Millimeters,
+}
+
+// Whether `pixels` on `screen` look at least as large as `other_pixels` on `other`.
+pub spec fn looks_as_large(pixels: Int, screen: Screen, other_pixels: Int, other: Screen) -> Bool {
+  pixels * screen.width_mm * other.width_px * other.distance_mm
+    >= other_pixels * other.width_mm * screen.width_px * screen.distance_mm
+}
+
+// The fewest whole pixels on `to` that look as large as `pixels` do on `from`.
+pub fn convert(pixels: Pixels, from: Screen, to: Screen) -> Int {
+  claim never panics
+  claim looks_as_large(result, to, pixels, from)
+  claim not looks_as_large(result - 1, to, pixels, from)
+
+  // Print never vanishes, and a reader who stays on one screen keeps just what she read.
+  claim if pixels > 0 { result > 0 }
+  claim if from == to { result == pixels }
+
+  (pixels * from.width_mm * to.width_px * to.distance_mm).ceil_div(
+    to.width_mm * from.width_px * from.distance_mm
+  )
+}
