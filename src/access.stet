@@ -1,8 +1,11 @@
 // Who may do what. Each account is a library, which may do anything with its own records and can't
 // tell that another library's exist. Handlers look inside rows only through these functions.
 
+import error
 import server/http
 import server/private_rows { Private }
+import server/saved_state { Tx }
+import ./state { Device, Reader, State }
 
 // Who is asking. The field is private, so that handlers can't open a row themselves.
 pub check Viewer { pass: private_rows.Reader }
@@ -13,6 +16,13 @@ pub fn viewer_for(caller: http.SignedIn<Text>) -> Viewer {
   Viewer { pass: private_rows.read_as(caller.id) }
 }
 
+// Who a change is for, which a handler can't set.
+pub fn writer_for(tx: Tx) -> Viewer {
+  claim result.pass.owner == tx.user_id
+
+  Viewer { pass: private_rows.read_as(tx.user_id) }
+}
+
 // The first part of the key of each of the viewer's rows.
 pub fn Viewer.library(self) -> Str { @pass.owner }
 
@@ -21,4 +31,24 @@ pub fn open<T: Copy + Owned>(viewer: Viewer, stored: Private<T>) -> T? {
   claim if result is not none { stored.owner == viewer.pass.owner }
 
   stored.read(viewer.pass)
+}
+
+// Another library's row gets 404, as if it didn't exist.
+fn found<T: Copy + Owned>(viewer: Viewer, stored: Private<T>?) -> T {
+  error.found(open(viewer, error.found(stored)))
+}
+
+pub fn reader(state: State, viewer: Viewer, id: Str) -> Reader {
+  found(viewer, state.readers.get((viewer.library(), id)))
+}
+
+pub fn device(state: State, viewer: Viewer, reader_id: Str, id: Str) -> Device {
+  found(viewer, state.devices.get((viewer.library(), reader_id, id)))
+}
+
+// All of a reader's devices with their ids, oldest first.
+pub fn devices(state: State, viewer: Viewer, reader_id: Str) -> List<(Text, Device)> {
+  _ = reader(state, viewer, reader_id)
+  rows = state.devices.all().under((viewer.library(), reader_id)).to_list()
+  rows.map((((_, _, id), stored)) => (id, found(viewer, stored)))
 }

@@ -2,6 +2,7 @@
 import json
 import server/scenarios { TestClient, anonymous, as_user }
 import ./main
+import ./reading/screen { Screen }
 
 pub fn with_server(scene: fn()) { scenarios.run(main.main, scene) }
 
@@ -17,4 +18,13 @@ pub fn log_in(name: Str) -> TestClient {
 // Returns the new reader's path.
 pub fn add_reader(library: TestClient, name: Str = "Ada") -> Text {
   "/readers/{library.post("/readers", json.object().put("name", name).finish()).text_at("id")}"
+}
+
+pub fn device_json(name: Str, screen: Screen) -> Text {
+  json.object().put("name", name).put("screen", screen).finish()
+}
+
+// Returns the new device's id.
+pub fn add_device(library: TestClient, reader: Str, screen: Screen, name: Str = "tablet") -> Text {
+  library.post("{reader}/devices", device_json(name, screen)).text_at("id")
 }

@@ -18,16 +18,18 @@ import server/private_rows
 import server/saved_state
 import ./access
 import ./accounts
+import ./devices
 import ./readers
 import ./state { database }
 
 // A saved row can only be read for the library that owns it. This trusts sign-in, and doesn't hide
 // keys or counts.
-claim never uses private_rows.read_as except [access.viewer_for]
+claim never uses private_rows.read_as except [access.viewer_for, access.writer_for]
 
 fn add_routes(edit router: http.Router<Text>) {
   accounts.add_routes(edit router)
   readers.add_routes(edit router)
+  devices.add_routes(edit router)
   router.health("/healthz", () => true)
 }
 

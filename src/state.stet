@@ -3,24 +3,35 @@
 import server/private_rows { Private }
 import server/saved_state { Tx }
 import server/store
+import ./reading/screen { Screen }
 
+// Quotas for one library, and for one reader.
 const max_readers = 10_000
+const max_devices = 30_000
+const max_devices_for_reader = 50
 
 pub type Name = Text
   where 1 <= it.char_count() <= 100 and not it.is_blank(), "must have 1 to 100 characters"
 
 pub data Reader { name: Name }
+pub data Device { name: Name, screen: Screen }
 
-// Every key begins with the id of the library's account, and ends with the row's own id.
-pub type State { pub readers: store.Table<(Text, Text), Private<Reader>> = store.Table() }
+// Every key begins with the id of the library's account, and ends with the row's own id. A key of
+// three parts has the reader's id in the middle.
+pub type State {
+  pub readers: store.Table<(Text, Text), Private<Reader>> = store.Table(),
+  pub devices: store.Table<(Text, Text, Text), Private<Device>> = store.Table(),
+}
+
 pub State is store.Tables
 
 pub const database = saved_state.Database<State>.new()
 
 // Deletes the records of a library that has closed its account. The change is made as that library.
 pub fn State.remove_member(edit self, edit tx: Tx, _member_id: Str) {
-  State { readers: _ } = self  // A new table won't compile until it's listed here.
+  State { readers: _, devices: _ } = self  // A new table won't compile until it's listed here.
   _ = @readers.remove_range(:under(tx.user_id))
+  _ = @devices.remove_range(:under(tx.user_id))
 }
 
 pub State is saved_state.Stored {
@@ -28,17 +39,37 @@ pub State is saved_state.Stored {
 
   // This runs after every change. If a rule is broken, nothing is saved.
   fn rules(before: State, after: State, edit tx: Tx) {
-    State { readers } = after  // A new table won't compile until it's listed here.
+    State { readers, devices } = after  // A new table won't compile until it's listed here.
     library = copy tx.user_id
 
     own_readers =
       readers.all_changes(before.readers, (key, _, row) => may_save(library, key.0, row))
     tx.guard_rule("a library changes only its own readers", own_readers)
 
+    own_devices =
+      devices.all_changes(before.devices, (key, _, row) => may_save(library, key.0, row))
+    tx.guard_rule("a library changes only its own devices", own_devices)
+
+    devices_have_readers = devices.all_changes(before.devices, ((owner, reader_id, _), _, row) => {
+      row is none or readers.has((owner, reader_id))
+    })
+
+    tx.guard_rule("a device belongs to a reader", devices_have_readers)
+
     tx.guard_rule(
       "a library's readers are within its quota",
       readers.count_under(library) <= max_readers,
       message: "This library has too many readers.",
+    )
+
+    devices_fit = devices.all_changes(before.devices, ((owner, reader_id, _), _, _) => {
+      devices.count_under((owner, reader_id)) <= max_devices_for_reader
+    })
+
+    tx.guard_rule(
+      "devices are within their quotas",
+      devices_fit and devices.count_under(library) <= max_devices,
+      message: "This reader or this library has too many devices.",
     )
   }
 }

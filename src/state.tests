@@ -1,5 +1,6 @@
 // These tests break each rule in `State.rules` on purpose. The routes never do, so nothing else
 // would notice if a rule were weakened or removed.
+import ./reading/samples { tablet }
 
 // Returns whether the rules let `library` make this edit, starting from a State in which the
 // library "elm" has one reader.
@@ -18,6 +19,11 @@ fn add_reader(edit state: State, library: Str, number: Int) {
   state.readers.put((library, "{number}"), Private(library, ada()))
 }
 
+fn add_device(edit state: State, library: Str, reader_number: Int, number: Int) {
+  device = Device { name: "tablet", screen: tablet }
+  state.devices.put((library, "{reader_number}", "{number}"), Private(library, device))
+}
+
 test "a library changes only its own readers" {
   expect is_allowed("elm", state => state.readers.remove(("elm", "0")))
   expect not is_allowed("oak", state => state.readers.remove(("elm", "0")))
@@ -30,9 +36,33 @@ test "a library has at most 10,000 readers" {
   expect not is_allowed("elm", state => for i in 1..10_001 { add_reader(edit state, "elm", i) })
 }
 
+test "a device is added only by its reader's library" {
+  expect is_allowed("elm", state => add_device(edit state, "elm", 0, 0))
+  expect not is_allowed("oak", state => add_device(edit state, "elm", 0, 0))
+  expect not is_allowed("elm", state => add_device(edit state, "elm", 1, 0))
+}
+
+test "a library has at most 30,000 devices" {
+  count = each(30_000, 30_001)
+  is_saved = is_allowed(
+    "elm",
+    state => for i in 0..count {
+      add_reader(edit state, "elm", i / 50)
+      add_device(edit state, "elm", i / 50, i)
+    },
+  )
+
+  expect is_saved == (count == 30_000)
+}
+
 test "a closed library's records are deleted, and nobody else's are" {
   var state = State {}, tx = saved_state.fake_tx("elm", Moment.epoch())
-  for library in ["elm", "oak"] { add_reader(edit state, library, 0) }
+  for library in ["elm", "oak"] {
+    add_reader(edit state, library, 0)
+    add_device(edit state, library, 0, 0)
+  }
+
   state.remove_member(edit tx, "elm")
   expect state.readers.all().keys() == [("oak", "0")]
+  expect state.devices.all().keys() == [("oak", "0", "0")]
 }

@@ -4,6 +4,8 @@
 // `pixels` on a screen that's pixels * width_mm / (width_px * distance_mm). This module never works
 // out that fraction, so the only rounding is the last step, to a whole pixel.
 
+import json { Json }
+
 pub type Millimeters = Int where 10 <= it <= 10_000
 pub type Resolution = Int where 100 <= it <= 20_000
 
@@ -17,6 +19,8 @@ pub data Screen {
   height_px: Resolution,
   distance_mm: Millimeters,
 }
+
+pub Screen is Json
 
 // Whether `pixels` on `screen` look at least as large as `other_pixels` on `other`.
 pub spec fn looks_as_large(pixels: Int, screen: Screen, other_pixels: Int, other: Screen) -> Bool {

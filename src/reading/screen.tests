@@ -1,5 +1,4 @@
-// This has 5 pixels to a millimeter.
-const tablet = Screen { width_mm: 200, width_px: 1000, height_px: 750, distance_mm: 400 }
+import ./samples { tablet }
 
 test convert {
   20, tablet, tablet                                => 20
