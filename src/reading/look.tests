@@ -1,0 +1,62 @@
+import ./samples { phone, tablet }
+
+test "a screen gets the chart's sizes that it has room for" {
+  // The next would be 117, at which a sentence can take 6 lines of 141 pixels.
+  expect font_sizes(tablet) == [10, 12, 15, 19, 24, 30, 37, 47, 59, 74, 93]
+  expect font_sizes(phone) == [9, 11, 14, 17, 21, 27, 34, 42, 53, 66]
+}
+
+test "a coarse screen gets each size once, and a distant one gets none" {
+  expect font_sizes(Screen { ..tablet, width_px: 100 })[..6] == [1, 2, 3, 4, 5, 6]
+  expect font_sizes(Screen { ..phone, distance_mm: 10_000 }).is_empty()
+}
+
+test "sizes rise, and none is under the chart's smallest" (screen: Screen) {
+  sizes = font_sizes(screen)
+  for i in 1..sizes.size { expect sizes[i - 1] < sizes[i] }
+  expect sizes.all(size => logmar(size, screen) >= 0.20)
+}
+
+test "logMAR is 1.0 where an x fills 50 minutes of arc" {
+  // At 400 mm that's an x of 5.82 mm, and so a font of 11.64 mm.
+  expect logmar(1164, Screen { ..tablet, width_px: 20_000 }) == 1.00
+  expect logmar(20, tablet) == 0.54
+}
+
+test "spacing rounds up to a whole pixel" {
+  look = Look { font_px: 21, spacing: :wide, colors: :black_on_white }
+  expect (look.line_height_px(), look.letter_gap_px(), look.word_gap_px()) == (32, 2, 2)
+}
+
+fn lines_when_wrapped(text: Str, characters: Int) -> Int {
+  var lines = 1, used = -1
+  for word in text.words() {
+    used += 1 + word.size
+    if used > characters {
+      lines += 1
+      used = word.size
+    }
+  }
+
+  lines
+}
+
+test "no sentence takes more lines than are allowed for" (number: sentences.SentenceNumber) {
+  text = sentences.text_of(number)
+  for characters in 10..60 {
+    expect lines_when_wrapped(text, characters) <= most_lines(characters)
+  }
+}
+
+fn luminance(color: Str) -> F64 {
+  [(1, 0.2126), (3, 0.7152), (5, 0.0722)].sum(((at, weight)) => {
+    level = F64(color[at..at + 2].parse_digits(16) else panic("not a color")) / 255.0
+    weight * if level <= 0.04045 { level / 12.92 } else { ((level + 0.055) / 1.055).pow(2.4) }
+  })
+}
+
+test "each scheme has the contrast that it states" {
+  colors = each(Colors.all)
+  (text, background) = (luminance(colors.text) + 0.05, luminance(colors.background) + 0.05)
+  expect max(text / background, background / text).round() == F64(colors.contrast)
+}
