@@ -61,3 +61,10 @@ pub fn best_speed(readings: [Reading]) -> Speed {
 
   second
 }
+
+// One fluent reading may be luck, so a look is only recommended after two.
+pub fn is_confirmed(look: Look, readings: [Reading], best: Speed) -> Bool {
+  claim result == (readings.count(it => it.look == look and it.is_fluent(best)) >= 2)
+
+  readings.count(reading => reading.look == look and reading.is_fluent(best)) >= 2
+}

@@ -1,0 +1,77 @@
+import random
+import ./look { FontSize }
+import ./samples { tablet }
+
+// The tablet's sizes are 10, 12, 15, 19, 24, 30, 37, 47, 59, 74 and 93.
+// `read` is given a look and the number of readings so far, and returns a time and missed words.
+fn run(read: fn(Look, Int) -> (ReadingMs, MissedWords)) -> Search {
+  var search = Search.start(tablet, :black_on_white) else panic("the tablet has room")
+  while search.next is some(step) {
+    (ms, missed_words) = read(step.look, search.readings.size)
+    search.record(ms, missed_words)
+  }
+
+  search
+}
+
+fn Search.sizes_tried(self) -> List<Int> { @readings.map(reading => reading.look.font_px) }
+
+// A reader whose speed halves below a size.
+fn slows_below(size: Int, look: Look) -> (ReadingMs, MissedWords) {
+  (if look.font_px >= size { 4_000 } else { 8_000 }, 0)
+}
+
+test "the size goes down in twos, and back up in ones" {
+  search = run((look, _) => slows_below(30, look))
+  expect search.sizes_tried() == [93, 93, 93, 59, 37, 24, 24, 30, 30]
+  expect search.best_speed == 150
+}
+
+test "it finds the size at which speed falls away, wherever that is" {
+  size = each(font_sizes(tablet))
+  expect run((look, _) => slows_below(size, look)).recommended?.font_px == size
+}
+
+test "missing words counts as falling away, however fast she is" {
+  search = run((look, _) => (3_000, if look.font_px >= 37 { 1 } else { 2 }))
+  expect search.recommended?.font_px == 37
+}
+
+test "one stumble or one slip of the timer doesn't change the size" {
+  (size, odd_one) = (each(font_sizes(tablet)), each(0..12))
+  odd_ms: ReadingMs = each(1_000, 30_000)
+  search = run((look, at) => if at == odd_one { (odd_ms, 0) } else { slows_below(size, look) })
+  expect search.recommended?.font_px == size
+}
+
+test "a reader who is slow in very large print still gets her size" {
+  search = run((look, _) => if look.font_px > 50 { (20_000, 0) } else { slows_below(24, look) })
+  expect search.recommended?.font_px == 24
+}
+
+test "a reader who can't read the largest print is asked only twice, and gets no size" {
+  search = run((_, _) => (20_000, 8))
+  expect search.sizes_tried() == [93, 93] and search.recommended is none
+}
+
+test "a reader who is always very slow gets no size" {
+  search = run((_, _) => (20_000, 0))
+  expect search.sizes_tried() == [93, 93, 93, 59, 37, 24, 15, 10] and search.recommended is none
+}
+
+test "whatever she does, the search ends, and recommends only print that she read well" (
+  screen: Screen,
+  colors: Colors,
+  seed: u32,
+) {
+  var search = Search.start(screen, colors) else return
+  var rng = random.new(seed)
+  while search.next is some(step) {
+    expect step.look.fits(screen) and search.readings.size < 45
+    search.record(3_000 + rng.below(1_500), if rng.below(8) == 0 { 3 } else { 0 })
+  }
+
+  if search.recommended is some(look) {
+    expect search.readings.count(it => it.look == look and it.missed_words == 0) >= 2
+  }
+}

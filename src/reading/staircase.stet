@@ -1,0 +1,48 @@
+// Steps the size down and then up, to find the smallest at which a reader stays fluent.
+//
+// She starts at the largest size, and goes down two sizes at a time until her reading falls away
+// twice at the same one. From there she goes up one at a time, until she has been fluent twice at
+// the same size. No size takes more than three readings.
+import ./fluency { is_confirmed, Reading, Speed }
+import ./look { FontSize, Look }
+
+pub type Move = down(Look) | up(Look) | found(Look) | nothing_fluent
+
+// These give her best speed a footing that one stumble or one slip of the timer can't move.
+const opening_readings = 3
+
+// One bad reading may be a cough or a hard word.
+const failures_to_leave_size = 2
+
+// What follows a reading of `look` on the way down. `sizes` go from the smallest up.
+pub fn descend(sizes: [FontSize], look: Look, readings: [Reading], best: Speed) -> Move {
+  claim if result is :found(found) { is_confirmed(found, readings, best) }
+
+  here = readings.filter(reading => reading.look == look)
+  failures = here.count(reading => not reading.keeps_pace(best))
+  if failures >= failures_to_leave_size { return climb(sizes, look, readings, best) }
+  if failures == here.size or readings.size < opening_readings { return :down(look) }
+
+  smaller = sizes.filter(size => size < look.font_px)
+  font_px = smaller.last_items(2).first() else return climb(sizes, look, readings, best)
+  :down(Look { ..look, font_px })
+}
+
+// What follows a reading of `from` on the way up.
+pub fn climb(sizes: [FontSize], from: Look, readings: [Reading], best: Speed) -> Move {
+  claim if result is :found(found) { is_confirmed(found, readings, best) }
+
+  for font_px in sizes {
+    if font_px < from.font_px { continue }
+
+    // She was never fluent at this size or above, so more sentences would only tire her.
+    if not readings.any(it => it.look.font_px >= font_px and it.is_fluent(best)) { break }
+
+    look = Look { ..from, font_px }
+    if is_confirmed(look, readings, best) { return :found(look) }
+    failures = readings.count(it => it.look == look and not it.is_fluent(best))
+    if failures < failures_to_leave_size { return :up(look) }
+  }
+
+  :nothing_fluent
+}
