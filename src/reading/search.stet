@@ -1,24 +1,27 @@
 // One visit's search for comfortable print: which look to try next, and which to recommend.
 import json { Json }
 import server/store
+import ./comparison
 import ./fluency { is_confirmed, MissedWords, Reading, ReadingMs, Speed }
 import ./look { Colors, font_sizes, Look }
 import ./screen { Screen }
 import ./staircase
 
-pub type Stage = size_down | size_up
+pub type Stage = size_down | size_up | spacing | colors
 pub Stage is Json
 
 pub data Step { stage: Stage, look: Look }
 
 // `next` is none once the search is over. `recommended` is none until her size has been found, and
-// stays none if she wasn't fluent at any.
+// stays none if she wasn't fluent at any. Each comparison may then improve on it. `best_speed`
+// comes from the readings of size alone, so the comparisons are all held to one standard.
 pub type Search {
   pub readonly screen: Screen,
   pub readonly next: Step?,
   pub readonly readings: List<Reading> = [],
   pub readonly best_speed: Speed = 0,
   pub readonly recommended: Look? = none,
+  comparison_start: Size = 0,  // where the readings of the current comparison begin
 }
   // She has read the recommended look fluently, twice. This is also tested as a saved search is
   // read, so a stricter meaning of "fluent" needs a new version of this type.
@@ -39,21 +42,73 @@ pub fn Search.record(edit self, ms: ReadingMs, missed_words: MissedWords) {
   require @next is not none
   claim old @next is some(step)
     and @readings == old @readings + [Reading { look: step.look, ms, missed_words }]
-  claim @best_speed == fluency.best_speed(@readings)
   claim @screen == old @screen
+  claim @best_speed
+    == if old @next?.stage is some(:size_down | :size_up) {
+      fluency.best_speed(@readings)
+    } else {
+      old @best_speed
+    }
 
   Step { stage, look } = @next else panic("the search is over")
-  @readings.push(Reading { look, ms, missed_words })
+  reading = Reading { look, ms, missed_words }
+  match stage {
+    :size_down | :size_up => @record_size(stage, reading)
+    :spacing => {
+      @readings.push(reading)
+      @compare_spacing()
+    }
+    :colors => {
+      @readings.push(reading)
+      @compare_colors()
+    }
+  }
+}
+
+fn Search.record_size(edit self, stage: Stage, reading: Reading) {
+  @readings.push(reading)
   @best_speed = fluency.best_speed(@readings)
-  move = match stage {
-    :size_down => staircase.descend(font_sizes(@screen), look, @readings, @best_speed)
-    :size_up => staircase.climb(font_sizes(@screen), look, @readings, @best_speed)
+  @recommended = none
+  move = if stage is :size_down {
+    staircase.descend(font_sizes(@screen), reading.look, @readings, @best_speed)
+  } else {
+    staircase.climb(font_sizes(@screen), reading.look, @readings, @best_speed)
   }
 
-  (@next, @recommended) = match move {
-    :down(smaller) => (some(Step { stage: :size_down, look: smaller }), none)
-    :up(larger) => (some(Step { stage: :size_up, look: larger }), none)
-    :found(found) => (none, some(found))
-    :nothing_fluent => (none, none)
+  match move {
+    :down(look) => @next = Step { stage: :size_down, look }
+    :up(look) => @next = Step { stage: :size_up, look }
+    :nothing_fluent => @next = none
+    :found(look) => {
+      @recommended = look
+      @comparison_start = @readings.size
+      @compare_spacing()
+    }
   }
+}
+
+fn Search.compare_spacing(edit self) {
+  if not @continue_with(:spacing, comparison.spacings(@current(), @screen)) { @compare_colors() }
+}
+
+fn Search.compare_colors(edit self) {
+  if not @continue_with(:colors, comparison.color_schemes(@current())) { @next = none }
+}
+
+fn Search.current(self) -> Look {
+  @recommended else panic("comparisons begin once she has a size")
+}
+
+// Makes one of `looks` the next step. If she has read them all, it recommends the winner instead,
+// and returns false.
+fn Search.continue_with(edit self, stage: Stage, looks: [Look]) -> Bool {
+  compared = @readings[@comparison_start..]
+  if comparison.next_look(looks, compared.size) is some(look) {
+    @next = Step { stage, look }
+    return true
+  }
+
+  @recommended = comparison.winner(@current(), compared, @best_speed)
+  @comparison_start = @readings.size
+  false
 }

@@ -1,5 +1,5 @@
 import random
-import ./look { FontSize }
+import ./look { Spacing }
 import ./samples { tablet }
 
 // The tablet's sizes are 10, 12, 15, 19, 24, 30, 37, 47, 59, 74 and 93.
@@ -23,7 +23,7 @@ fn slows_below(size: Int, look: Look) -> (ReadingMs, MissedWords) {
 
 test "the size goes down in twos, and back up in ones" {
   search = run((look, _) => slows_below(30, look))
-  expect search.sizes_tried() == [93, 93, 93, 59, 37, 24, 24, 30, 30]
+  expect search.sizes_tried() == [93, 93, 93, 59, 37, 24, 24, 30, 30] + List.filled(14, 30)
   expect search.best_speed == 150
 }
 
@@ -59,6 +59,47 @@ test "a reader who is always very slow gets no size" {
   expect search.sizes_tried() == [93, 93, 93, 59, 37, 24, 15, 10] and search.recommended is none
 }
 
+test "spacings are compared there and back, and then colors in the winning spacing" {
+  search = run((look, _) => if look.spacing is :wide { (3_000, 0) } else { slows_below(30, look) })
+  spacings = search.readings[9..15].map(reading => reading.look.spacing)
+  expect spacings == [:normal, :wide, :extra_wide, :extra_wide, :wide, :normal]
+  expect search.readings[15..].all(reading => reading.look.spacing is :wide)
+  expect Colors.all.all(colors => search.readings[15..].count(it => it.look.colors == colors) == 2)
+}
+
+test "it finds the spacing and the colors that she reads fastest" {
+  (spacing, colors) = (each(Spacing.all), each(Colors.all))
+  search = run((look, _) => {
+    help = [look.spacing == spacing, look.colors == colors].count(is_liked => is_liked)
+    (slows_below(30, look).0 - 400 * help, 0)
+  })
+
+  expect search.recommended == Look { font_px: 30, spacing, colors }
+}
+
+test "a rival doesn't win by a hair, or by being fast with missed words" {
+  rival: (ReadingMs, MissedWords) = each((4_000, 0), (3_850, 0), (1_500, 2))
+  plain = Look { font_px: 30, spacing: :normal, colors: :black_on_white }
+  search = run((look, at) => if at < 9 or look == plain { slows_below(30, look) } else { rival })
+  expect search.recommended == plain
+}
+
+test "tiring during the comparisons doesn't lose her size" {
+  search = run((look, at) => if at < 9 { slows_below(30, look) } else { (30_000, 5) })
+  expect search.recommended == Look { font_px: 30, spacing: :normal, colors: :black_on_white }
+}
+
+test "a spacing that the screen has no room for isn't tried" {
+  var search =
+    Search.start(Screen { ..tablet, height_px: 450 }, :white_on_black) else panic("there's room")
+  while search.next is some(step) {
+    expect step.look.spacing is :normal
+    search.record(slows_below(93, step.look).0, 0)
+  }
+
+  expect search.recommended == Look { font_px: 93, spacing: :normal, colors: :white_on_black }
+}
+
 test "whatever she does, the search ends, and recommends only print that she read well" (
   screen: Screen,
   colors: Colors,
@@ -67,7 +108,7 @@ test "whatever she does, the search ends, and recommends only print that she rea
   var search = Search.start(screen, colors) else return
   var rng = random.new(seed)
   while search.next is some(step) {
-    expect step.look.fits(screen) and search.readings.size < 45
+    expect step.look.fits(screen) and search.readings.size < 45 + 14
     search.record(3_000 + rng.below(1_500), if rng.below(8) == 0 { 3 } else { 0 })
   }
 
