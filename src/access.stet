@@ -5,6 +5,7 @@ import error
 import server/http
 import server/private_rows { Private }
 import server/saved_state { Tx }
+import ./reading/visit { Visit }
 import ./state { Device, Reader, State }
 
 // Who is asking. The field is private, so that handlers can't open a row themselves.
@@ -44,6 +45,10 @@ pub fn reader(state: State, viewer: Viewer, id: Str) -> Reader {
 
 pub fn device(state: State, viewer: Viewer, reader_id: Str, id: Str) -> Device {
   found(viewer, state.devices.get((viewer.library(), reader_id, id)))
+}
+
+pub fn visit(state: State, viewer: Viewer, reader_id: Str, id: Str) -> Visit {
+  found(viewer, state.visits.get((viewer.library(), reader_id, id)))
 }
 
 // All of a reader's devices with their ids, oldest first.

@@ -28,3 +28,10 @@ pub fn device_json(name: Str, screen: Screen) -> Text {
 pub fn add_device(library: TestClient, reader: Str, screen: Screen, name: Str = "tablet") -> Text {
   library.post("{reader}/devices", device_json(name, screen)).text_at("id")
 }
+
+pub fn visit_json(device_id: Str) -> Text { json.object().put("device_id", device_id).finish() }
+
+// Returns the new visit's path.
+pub fn start_visit(library: TestClient, reader: Str, device_id: Str) -> Text {
+  "{reader}/visits/{library.post("{reader}/visits", visit_json(device_id)).text_at("id")}"
+}

@@ -3,13 +3,13 @@ import server/access_test { Customer }
 import server/request_search
 import server/scenarios { anonymous, day, wait }
 import server/two_worlds
-import ./helpers { add_device, add_reader, log_in, sign_up, with_server }
+import ./helpers { add_device, add_reader, log_in, sign_up, start_visit, with_server }
 import ./reading/samples { tablet }
 
 fn set_up_library(name: Str) -> Customer {
   (library, spare) = (sign_up(name), log_in(name))
   reader = add_reader(library, name)
-  _ = add_device(library, reader, tablet, name)
+  _ = start_visit(library, reader, add_device(library, reader, tablet, name))
   Customer { people: [library], leavers: [(spare, spare.new_request("POST", "/logout", ""))] }
 }
 

@@ -4,10 +4,12 @@ import server/private_rows { Private }
 import server/saved_state { Tx }
 import server/store
 import ./reading/screen { Screen }
+import ./reading/visit { Visit }
 
 // Quotas for one library, and for one reader.
 const max_readers = 10_000
 const max_devices = 30_000
+const max_visits = 30_000
 const max_devices_for_reader = 50
 
 pub type Name = Text
@@ -21,6 +23,7 @@ pub data Device { name: Name, screen: Screen }
 pub type State {
   pub readers: store.Table<(Text, Text), Private<Reader>> = store.Table(),
   pub devices: store.Table<(Text, Text, Text), Private<Device>> = store.Table(),
+  pub visits: store.Table<(Text, Text, Text), Private<Visit>> = store.Table(),
 }
 
 pub State is store.Tables
@@ -29,9 +32,11 @@ pub const database = saved_state.Database<State>.new()
 
 // Deletes the records of a library that has closed its account. The change is made as that library.
 pub fn State.remove_member(edit self, edit tx: Tx, _member_id: Str) {
-  State { readers: _, devices: _ } = self  // A new table won't compile until it's listed here.
+  // A new table won't compile until it's listed here.
+  State { readers: _, devices: _, visits: _ } = self
   _ = @readers.remove_range(:under(tx.user_id))
   _ = @devices.remove_range(:under(tx.user_id))
+  _ = @visits.remove_range(:under(tx.user_id))
 }
 
 pub State is saved_state.Stored {
@@ -39,7 +44,7 @@ pub State is saved_state.Stored {
 
   // This runs after every change. If a rule is broken, nothing is saved.
   fn rules(before: State, after: State, edit tx: Tx) {
-    State { readers, devices } = after  // A new table won't compile until it's listed here.
+    State { readers, devices, visits } = after  // A new table won't compile until it's listed here.
     library = copy tx.user_id
 
     own_readers =
@@ -50,11 +55,20 @@ pub State is saved_state.Stored {
       devices.all_changes(before.devices, (key, _, row) => may_save(library, key.0, row))
     tx.guard_rule("a library changes only its own devices", own_devices)
 
+    own_visits = visits.all_changes(before.visits, (key, _, row) => may_save(library, key.0, row))
+    tx.guard_rule("a library changes only its own visits", own_visits)
+
     devices_have_readers = devices.all_changes(before.devices, ((owner, reader_id, _), _, row) => {
       row is none or readers.has((owner, reader_id))
     })
 
     tx.guard_rule("a device belongs to a reader", devices_have_readers)
+
+    visits_have_readers = visits.all_changes(before.visits, ((owner, reader_id, _), _, row) => {
+      row is none or readers.has((owner, reader_id))
+    })
+
+    tx.guard_rule("a visit belongs to a reader", visits_have_readers)
 
     tx.guard_rule(
       "a library's readers are within its quota",
@@ -70,6 +84,12 @@ pub State is saved_state.Stored {
       "devices are within their quotas",
       devices_fit and devices.count_under(library) <= max_devices,
       message: "This reader or this library has too many devices.",
+    )
+
+    tx.guard_rule(
+      "a library's visits are within its quota",
+      visits.count_under(library) <= max_visits,
+      message: "This library has too many visits.",
     )
   }
 }

@@ -1,6 +1,7 @@
 // These tests break each rule in `State.rules` on purpose. The routes never do, so nothing else
 // would notice if a rule were weakened or removed.
 import ./reading/samples { tablet }
+import ./reading/search { Search }
 
 // Returns whether the rules let `library` make this edit, starting from a State in which the
 // library "elm" has one reader.
@@ -22,6 +23,14 @@ fn add_reader(edit state: State, library: Str, number: Int) {
 fn add_device(edit state: State, library: Str, reader_number: Int, number: Int) {
   device = Device { name: "tablet", screen: tablet }
   state.devices.put((library, "{reader_number}", "{number}"), Private(library, device))
+}
+
+fn new_visit() -> Visit {
+  Visit(Moment.epoch(), "tablet", Search.start(tablet, :black_on_white) else panic("there's room"))
+}
+
+fn add_visit(edit state: State, library: Str, reader_number: Int, number: Int) {
+  state.visits.put((library, "{reader_number}", "{number}"), Private(library, new_visit()))
 }
 
 test "a library changes only its own readers" {
@@ -55,14 +64,27 @@ test "a library has at most 30,000 devices" {
   expect is_saved == (count == 30_000)
 }
 
+test "a visit is added only by its reader's library" {
+  expect is_allowed("elm", state => add_visit(edit state, "elm", 0, 0))
+  expect not is_allowed("oak", state => add_visit(edit state, "elm", 0, 0))
+  expect not is_allowed("elm", state => add_visit(edit state, "elm", 1, 0))
+}
+
+test "a library has at most 30,000 visits" {
+  expect is_allowed("elm", state => for i in 0..30_000 { add_visit(edit state, "elm", 0, i) })
+  expect not is_allowed("elm", state => for i in 0..30_001 { add_visit(edit state, "elm", 0, i) })
+}
+
 test "a closed library's records are deleted, and nobody else's are" {
   var state = State {}, tx = saved_state.fake_tx("elm", Moment.epoch())
   for library in ["elm", "oak"] {
     add_reader(edit state, library, 0)
     add_device(edit state, library, 0, 0)
+    add_visit(edit state, library, 0, 0)
   }
 
   state.remove_member(edit tx, "elm")
   expect state.readers.all().keys() == [("oak", "0")]
   expect state.devices.all().keys() == [("oak", "0", "0")]
+  expect state.visits.all().keys() == [("oak", "0", "0")]
 }

@@ -32,7 +32,8 @@ pub fn winner(current: Look, readings: [Reading], best: Speed) -> Look {
 
   rivals = readings.map(reading => reading.look).filter(look => is_confirmed(look, readings, best))
   fastest = rivals.max_by(look => total_speed(look, readings)) else return current
-  is_clear = total_speed(fastest, readings) * 100 >= total_speed(current, readings) * least_percent_to_win
+  is_clear =
+    total_speed(fastest, readings) * 100 >= total_speed(current, readings) * least_percent_to_win
   if is_clear { fastest } else { current }
 }
 

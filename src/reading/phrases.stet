@@ -27,21 +27,66 @@ pub const people: [Str; count] = [
 
 // Each has 4 words, and 18 to 21 characters.
 pub const deeds: [Str; count] = [
-  "baked a lemon cake", "painted the back door", "found a silver coin", "washed the blue car",
-  "opened a small parcel", "mended the old fence", "bought some red wool", "wrote a long letter",
-  "picked six ripe pears", "carried the heavy box", "fed the hungry ducks", "lost a leather glove",
-  "planted an apple tree", "sang a cheerful song", "poured some hot cocoa", "caught a large trout",
-  "swept the front steps", "borrowed a good book", "moved the oak table", "sold five brown eggs",
-  "wound the hall clock", "packed a light lunch", "told a funny story", "locked the iron gate",
-  "made some plum jam", "dropped a china plate", "heard a distant bell", "sliced the warm bread",
-  "rented a small boat", "dusted the top shelf", "knitted a green scarf", "counted all the sheep",
-  "fixed the leaky roof", "chose a yellow ribbon", "stirred the pea soup", "walked the black dog",
-  "hung a large mirror", "paid the water bill", "built a wooden bench", "wore a purple jacket",
-  "read the sports page", "filled the tin bucket", "shared a cheese pie", "raked the wet leaves",
-  "saw three wild geese", "wrapped a tiny gift", "won the first prize", "missed the early bus",
-  "lit a dozen candles", "tasted the new honey", "polished an old trunk", "took a short stroll",
-  "shut the attic window", "played a slow waltz", "hid the spare keys", "tied a perfect knot",
-  "ate some fresh grapes", "rode a rusty bicycle", "sent a pretty card", "cut the tall grass",
+  "baked a lemon cake",
+  "painted the back door",
+  "found a silver coin",
+  "washed the blue car",
+  "opened a small parcel",
+  "mended the old fence",
+  "bought some red wool",
+  "wrote a long letter",
+  "picked six ripe pears",
+  "carried the heavy box",
+  "fed the hungry ducks",
+  "lost a leather glove",
+  "planted an apple tree",
+  "sang a cheerful song",
+  "poured some hot cocoa",
+  "caught a large trout",
+  "swept the front steps",
+  "borrowed a good book",
+  "moved the oak table",
+  "sold five brown eggs",
+  "wound the hall clock",
+  "packed a light lunch",
+  "told a funny story",
+  "locked the iron gate",
+  "made some plum jam",
+  "dropped a china plate",
+  "heard a distant bell",
+  "sliced the warm bread",
+  "rented a small boat",
+  "dusted the top shelf",
+  "knitted a green scarf",
+  "counted all the sheep",
+  "fixed the leaky roof",
+  "chose a yellow ribbon",
+  "stirred the pea soup",
+  "walked the black dog",
+  "hung a large mirror",
+  "paid the water bill",
+  "built a wooden bench",
+  "wore a purple jacket",
+  "read the sports page",
+  "filled the tin bucket",
+  "shared a cheese pie",
+  "raked the wet leaves",
+  "saw three wild geese",
+  "wrapped a tiny gift",
+  "won the first prize",
+  "missed the early bus",
+  "lit a dozen candles",
+  "tasted the new honey",
+  "polished an old trunk",
+  "took a short stroll",
+  "shut the attic window",
+  "played a slow waltz",
+  "hid the spare keys",
+  "tied a perfect knot",
+  "ate some fresh grapes",
+  "rode a rusty bicycle",
+  "sent a pretty card",
+  "cut the tall grass",
   "kept a paper ticket",
 ]
 
