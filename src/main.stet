@@ -21,6 +21,7 @@ import ./accounts
 import ./devices
 import ./readers
 import ./state { database }
+import ./trials
 import ./visits
 
 // A saved row can only be read for the library that owns it. This trusts sign-in, and doesn't hide
@@ -32,6 +33,7 @@ fn add_routes(edit router: http.Router<Text>) {
   readers.add_routes(edit router)
   devices.add_routes(edit router)
   visits.add_routes(edit router)
+  trials.add_routes(edit router)
   router.health("/healthz", () => true)
 }
 

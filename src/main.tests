@@ -3,13 +3,18 @@ import server/access_test { Customer }
 import server/request_search
 import server/scenarios { anonymous, day, wait }
 import server/two_worlds
-import ./helpers { add_device, add_reader, log_in, sign_up, start_visit, with_server }
+import ./helpers {
+  add_device, add_reader, begin_trial, log_in, result_json, sign_up, start_visit, with_server,
+}
 import ./reading/samples { tablet }
 
 fn set_up_library(name: Str) -> Customer {
   (library, spare) = (sign_up(name), log_in(name))
   reader = add_reader(library, name)
-  _ = start_visit(library, reader, add_device(library, reader, tablet, name))
+  visit = start_visit(library, reader, add_device(library, reader, tablet, name))
+  _ = library.post("{begin_trial(library, visit).0}/result", result_json(4_000))
+  _ = library.post("{begin_trial(library, visit).0}/interruption", "")
+  _ = begin_trial(library, visit)
   Customer { people: [library], leavers: [(spare, spare.new_request("POST", "/logout", ""))] }
 }
 
@@ -23,14 +28,15 @@ test "no sequence of requests breaks a rule" (seed: request_search.Seed) with sc
   request_search.run(with_server, seed, set_up_library)
 }
 
-test "nobody else can tell that a library has a reader" with scenarios {
+// The outsiders try each id and word of the scene in each part of each path, so it has to be short.
+test "nobody else can tell that a library has a reader, or that she has visited" with scenarios {
+  set_time_limit(5m)
   two_worlds.run(with_server, worlds => {
-    (elm, oak) = (set_up_library("elm").people[0], set_up_library("oak").people[0])
-    _ = worlds.secretly(
-      owner: elm,
-      outsiders: [oak, anonymous()],
-      () => elm.post("/readers", `{"name":"Ada"}`),
-    )
+    (elm, oak) = (sign_up("elm"), sign_up("oak"))
+    _ = worlds.secretly(owner: elm, outsiders: [oak, anonymous()], () => {
+      ada = add_reader(elm)
+      begin_trial(elm, start_visit(elm, ada, add_device(elm, ada, tablet))).1
+    })
   })
 }
 

@@ -5,6 +5,7 @@ import server/private_rows { Private }
 import server/verbs { Verbs }
 import ./access
 import ./paging { Paging }
+import ./reading/sentences { Deck }
 import ./state { database, Name, Reader }
 
 pub fn add_routes(edit router: http.Router<Text>) {
@@ -21,7 +22,8 @@ ReadersResponse is Json { writes_null = true }
 fn create(caller: SignedIn<Text>, request: Request, new: NewReader) -> Response {
   database.write(request, caller, (state, tx) => {
     id = tx.new_id()
-    state.readers.insert((tx.user_id, id), Private(tx.user_id, Reader { name: new.name }))
+    reader = Reader { name: new.name, deck: Deck(Random.below(sentences.supply)) }
+    state.readers.insert((tx.user_id, id), Private(tx.user_id, reader))
     Created(ReaderResponse { id, name: new.name }).respond()
   })
 }

@@ -4,6 +4,7 @@ import server/private_rows { Private }
 import server/saved_state { Tx }
 import server/store
 import ./reading/screen { Screen }
+import ./reading/sentences { Deck }
 import ./reading/visit { Visit }
 
 // Quotas for one library, and for one reader.
@@ -15,7 +16,7 @@ const max_devices_for_reader = 50
 pub type Name = Text
   where 1 <= it.char_count() <= 100 and not it.is_blank(), "must have 1 to 100 characters"
 
-pub data Reader { name: Name }
+pub data Reader { name: Name, deck: Deck }
 pub data Device { name: Name, screen: Screen }
 
 // Every key begins with the id of the library's account, and ends with the row's own id. A key of

@@ -14,7 +14,7 @@ fn is_allowed(library: Str, make_edit: fn(edit State)) -> Bool {
   tx.broken_rule is none
 }
 
-fn ada() -> Reader { Reader { name: "Ada" } }
+fn ada() -> Reader { Reader { name: "Ada", deck: Deck(0) } }
 
 fn add_reader(edit state: State, library: Str, number: Int) {
   state.readers.put((library, "{number}"), Private(library, ada()))

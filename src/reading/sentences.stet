@@ -34,7 +34,7 @@ pub Deck is store.Row
 
 pub fn Deck.new(first: SentenceNumber) -> Deck { Deck { first } }
 
-pub spec fn Deck.has_dealt(self, number: Int) -> Bool {
+pub fn Deck.has_dealt(self, number: SentenceNumber) -> Bool {
   (number + supply - @first) % supply < @dealt
 }
 

@@ -1,0 +1,95 @@
+// The routes for a visit's trials. This is the only module that sends a sentence.
+import error
+import json { Json }
+import server/http { Created, Reply, Request, Response, SignedIn }
+import server/private_rows { Private }
+import server/rules
+import server/verbs { Verbs }
+import ./access
+import ./reading/fluency { MissedWords, ReadingMs }
+import ./reading/print { Print, print_for }
+import ./reading/search { Stage }
+import ./reading/sentences { Deck, SentenceNumber }
+import ./reading/visit { TrialNotOpen, Visit }
+import ./state { database }
+import ./visits
+
+pub fn add_routes(edit router: http.Router<Text>) {
+  router.write("POST /readers/:reader_id/visits/:visit_id/trials", begin)
+  router.write("POST /readers/:reader_id/visits/:visit_id/trials/:id/result", finish)
+  router.write("POST /readers/:reader_id/visits/:visit_id/trials/:id/interruption", interrupt)
+}
+
+data TrialResponse is Json { id: SentenceNumber, stage: Stage, sentence: Text, print: Print }
+data TrialResult is Json { reading_ms: ReadingMs, missed_words: MissedWords }
+
+fn next_trial(edit deck: Deck, edit visit: Visit) -> TrialResponse {
+  // The sentence is new to her, and is shown at the very size that its reading will be saved with.
+  claim if succeeds {
+    result.sentence == sentences.text_of(result.id)
+      and not (old deck).has_dealt(result.id)
+      and deck.has_dealt(result.id)
+      and visit.open_trial == result.id
+      and visit.search.next?.look.font_px == result.print.font_px
+  }
+
+  step =
+    visit.search.next else fail error.conflict("This visit is complete.", code: "visit_complete")
+  id = deck.deal()
+    else fail error.conflict("She has seen every sentence.", code: "no_sentences_left")
+  visit.begin_trial(id)
+  print = print_for(step.look, visit.search.screen, visit.search.screen)
+  TrialResponse { id, stage: step.stage, sentence: sentences.text_of(id), print }
+}
+
+// A repeated idempotency key would get the same sentence again, which she may have seen. So this
+// route ignores the key, and a retry begins a fresh trial in place of the one that was lost.
+fn begin(caller: SignedIn<Text>, request: Request, reader_id: Str, visit_id: Str) -> Response {
+  database.write(request, rules.caller(caller).ignore_idempotency_key(), (state, tx) => {
+    viewer = access.writer_for(tx)
+    var reader = access.reader(state, viewer, reader_id)
+    var visit = access.visit(state, viewer, reader_id, visit_id)
+    trial = next_trial(edit reader.deck, edit visit)
+    state.readers.put((tx.user_id, reader_id), Private(tx.user_id, reader))
+    state.visits.put((tx.user_id, reader_id, visit_id), Private(tx.user_id, visit))
+    Created(trial).respond()
+  })
+}
+
+fn finish(
+  caller: SignedIn<Text>,
+  request: Request,
+  reader_id: Str,
+  visit_id: Str,
+  id: Int,
+  sent: TrialResult,
+) -> Response {
+  database.write(request, caller, (state, tx) => {
+    var visit = access.visit(state, access.writer_for(tx), reader_id, visit_id)
+    visit.finish_trial(id, sent.reading_ms, sent.missed_words) catch TrialNotOpen(_) {
+      fail not_open()
+    }
+
+    state.visits.put((tx.user_id, reader_id, visit_id), Private(tx.user_id, visit))
+    http.json_of(200, visits.describe(visit_id, visit))
+  })
+}
+
+fn interrupt(
+  caller: SignedIn<Text>,
+  request: Request,
+  reader_id: Str,
+  visit_id: Str,
+  id: Int,
+) -> Response {
+  database.write(request, caller, (state, tx) => {
+    var visit = access.visit(state, access.writer_for(tx), reader_id, visit_id)
+    visit.interrupt_trial(id) catch TrialNotOpen(_) { fail not_open() }
+    state.visits.put((tx.user_id, reader_id, visit_id), Private(tx.user_id, visit))
+    http.empty(204)
+  })
+}
+
+fn not_open() -> error.Error {
+  error.conflict("That trial isn't the one that's under way.", code: "trial_not_open")
+}

@@ -1,0 +1,121 @@
+import tasks
+import server/scenarios { TestClient, kill, start }
+import ./helpers {
+  add_device, add_reader, begin_trial, read_to_end, result_json, sign_up, start_visit, with_server,
+}
+import ./reading/samples { tablet }
+
+// Runs a scene in which the library has begun a visit, whose path it's given.
+fn with_visit(scene: fn(TestClient, Str)) {
+  with_server(() => {
+    elm = sign_up("elm")
+    ada = add_reader(elm)
+    scene(elm, start_visit(elm, ada, add_device(elm, ada, tablet)))
+  })
+}
+
+test "a visit runs from its first trial to a recommendation" with scenarios {
+  with_visit((elm, visit) => {
+    expect read_to_end(elm, visit, 30).size == 23
+    shown = elm.get(visit)
+    expect shown.json_at("is_complete") == "true" and shown.int_at("best_words_per_minute") == 150
+    expect shown.json_at("recommended")
+      == `{"font_px":30,"logmar":0.71,"spacing":"normal","colors":"black_on_white"}`
+    expect elm.post("{visit}/trials", "").text_at("error") == "visit_complete"
+  })
+}
+
+test "an interrupted trial leaves no mark, and is tried again with a new sentence" with scenarios {
+  with_visit((elm, visit) => {
+    before = elm.get(visit).body
+    (trial, first) = begin_trial(elm, visit)
+    expect elm.post("{trial}/interruption", "").status() == 204
+    expect elm.post("{trial}/result", result_json(60_000, 9)).text_at("error") == "trial_not_open"
+    expect elm.get(visit).body == before
+
+    (_, second) = begin_trial(elm, visit)
+    expect second.json_at("print") == first.json_at("print")
+    expect second.text_at("sentence") != first.text_at("sentence")
+  })
+}
+
+test "asking again discards the open trial, even under the same idempotency key" with scenarios {
+  with_visit((elm, visit) => {
+    keyed = elm.with_header("idempotency-key", "k")
+    (lost, first) = begin_trial(keyed, visit)
+    (trial, second) = begin_trial(keyed, visit)
+    expect second.text_at("sentence") != first.text_at("sentence")
+    expect elm.post("{lost}/result", result_json(4_000)).status() == 409
+    expect elm.post("{lost}/interruption", "").status() == 409
+    expect elm.post("{trial}/result", result_json(4_000)).int_at("trials_completed") == 1
+  })
+}
+
+test "a result that can't be right is refused, and the trial stays open" with scenarios {
+  with_visit((elm, visit) => {
+    (trial, _) = begin_trial(elm, visit)
+    bad_bodies = [
+      result_json(999),
+      result_json(600_001),
+      result_json(4_000, 11),
+      result_json(4_000, -1),
+    ]
+    for body in bad_bodies { expect elm.post("{trial}/result", body).status() == 400 }
+    expect elm.post("{trial}/result", `{"reading_ms":4000}`).status() == 400
+    expect elm.post("{trial}/result", result_json(4_000)).status() == 200
+  })
+}
+
+test "no sentence comes again after a crash, or after its visit is removed" with scenarios {
+  with_server(() => {
+    elm = sign_up("elm")
+    ada = add_reader(elm)
+    device = add_device(elm, ada, tablet)
+    var seen = List<Text>()
+    for _ in 0..3 {
+      visit = start_visit(elm, ada, device)
+      seen.push(begin_trial(elm, visit).1.text_at("sentence"))
+      kill()
+      start([])
+      seen += read_to_end(elm, visit, 30)
+      expect elm.delete(visit).status() == 204
+    }
+
+    expect Set.of(seen).size == 72
+  })
+}
+
+test "of two results and an interruption that race, just one takes effect" with scenarios {
+  with_visit((elm, visit) => {
+    (trial, _) = begin_trial(elm, visit)
+    statuses = simulate(only: [], () => tasks.map_index(3, i => {
+      if i == 0 { return elm.post("{trial}/interruption", "").status() }
+      elm.post("{trial}/result", result_json(4_000)).status()
+    }))
+
+    expect statuses.count(status => status == 409) == 2
+    expect elm.get(visit).int_at("trials_completed") == statuses.count(status => status == 200)
+  })
+}
+
+test "whatever fails, helpers who ask at once never get the same sentence" with scenarios {
+  with_visit((elm, visit) => {
+    var replies = simulate(() => tasks.map_index(3, _ => elm.post("{visit}/trials", "")))
+    replies.retain(reply => reply.end is :status(201))
+    for _ in 0..3 { replies.push(begin_trial(elm, visit).1) }
+    expect Set.of(replies.map(reply => reply.text_at("sentence"))).size == replies.size
+  })
+}
+
+test "whatever fails, an accepted result is kept and a retry doesn't count it twice"
+    with scenarios {
+  with_visit((elm, visit) => {
+    (trial, _) = begin_trial(elm, visit)
+    keyed = elm.with_header("idempotency-key", "k")
+    reply = simulate(() => keyed.post("{trial}/result", result_json(4_000)))
+    if reply.end is :status(200) { expect elm.get(visit).int_at("trials_completed") == 1 }
+
+    expect keyed.post("{trial}/result", result_json(4_000)).status() == 200
+    expect elm.get(visit).int_at("trials_completed") == 1
+  })
+}
