@@ -26,7 +26,11 @@ import ./visits
 
 // A saved row can only be read for the library that owns it. This trusts sign-in, and doesn't hide
 // keys or counts.
-claim never uses private_rows.read_as except [access.viewer_for, access.writer_for]
+claim never uses private_rows.read_as except [
+  access.viewer_for,
+  access.writer_for,
+  state.State.rules,
+]
 
 fn add_routes(edit router: http.Router<Text>) {
   accounts.add_routes(edit router)

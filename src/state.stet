@@ -48,6 +48,36 @@ pub State is saved_state.Stored {
     State { readers, devices, visits } = after  // A new table won't compile until it's listed here.
     library = copy tx.user_id
 
+    // A rule has to look inside rows, and only those that the library owns can pass the rules
+    // below.
+    pass = private_rows.read_as(library)
+
+    decks_move_on = readers.all_changes(before.readers, (_, old_row, new_row) => {
+      match (old_row?.read(pass), new_row?.read(pass)) {
+        (some(earlier), some(later)) => later.deck.follows(earlier.deck)
+        else => true
+      }
+    })
+
+    kept_decks_move_on = tx.keeps_rule("a reader's deck never goes back", decks_move_on)
+    proved require kept_decks_move_on
+
+    trials_are_fresh = visits.all_changes(
+      before.visits,
+      ((owner, reader_id, _), old_row, new_row) => {
+        trial = new_row?.read(pass)?.open_trial else return true
+        if old_row?.read(pass)?.open_trial == trial { return true }
+        earlier = before.readers.get((owner, reader_id)) else return false
+        later = readers.get((owner, reader_id)) else return false
+        earlier.read(pass)?.deck.has_dealt(trial) == false
+          and later.read(pass)?.deck.has_dealt(trial) == true
+      },
+    )
+
+    kept_trials_are_fresh =
+      tx.keeps_rule("a new trial has a sentence that was just dealt", trials_are_fresh)
+    proved require kept_trials_are_fresh
+
     own_readers =
       readers.all_changes(before.readers, (key, _, row) => may_save(library, key.0, row))
     tx.guard_rule("a library changes only its own readers", own_readers)

@@ -4,10 +4,10 @@ import ./reading/samples { tablet }
 import ./reading/search { Search }
 
 // Returns whether the rules let `library` make this edit, starting from a State in which the
-// library "elm" has one reader.
+// library "elm" has one reader, who has been dealt sentence 0.
 fn is_allowed(library: Str, make_edit: fn(edit State)) -> Bool {
   var before = State {}
-  add_reader(edit before, "elm", 0)
+  before.readers.put(("elm", "0"), Private("elm", ada_after(1)))
   var after = copy before, tx = saved_state.fake_tx(library, Moment.epoch())
   make_edit(edit after)
   saved_state.run_rules(before, after, edit tx)
@@ -15,6 +15,12 @@ fn is_allowed(library: Str, make_edit: fn(edit State)) -> Bool {
 }
 
 fn ada() -> Reader { Reader { name: "Ada", deck: Deck(0) } }
+
+fn ada_after(deals: Int) -> Reader {
+  var reader = ada()
+  for _ in 0..deals { _ = reader.deck.deal() }
+  reader
+}
 
 fn add_reader(edit state: State, library: Str, number: Int) {
   state.readers.put((library, "{number}"), Private(library, ada()))
@@ -56,8 +62,8 @@ test "a library has at most 30,000 devices" {
   is_saved = is_allowed(
     "elm",
     state => for i in 0..count {
-      add_reader(edit state, "elm", i / 50)
-      add_device(edit state, "elm", i / 50, i)
+      add_reader(edit state, "elm", 1 + i / 50)
+      add_device(edit state, "elm", 1 + i / 50, i)
     },
   )
 
@@ -73,6 +79,27 @@ test "a visit is added only by its reader's library" {
 test "a library has at most 30,000 visits" {
   expect is_allowed("elm", state => for i in 0..30_000 { add_visit(edit state, "elm", 0, i) })
   expect not is_allowed("elm", state => for i in 0..30_001 { add_visit(edit state, "elm", 0, i) })
+}
+
+test "a reader's deck never goes back" {
+  expect is_allowed("elm", state => state.readers.put(("elm", "0"), Private("elm", ada_after(2))))
+  expect not is_allowed("elm", state => state.readers.put(("elm", "0"), Private("elm", ada())))
+
+  var moved = Reader { name: "Ada", deck: Deck(5) }
+  _ = moved.deck.deal()
+  expect not is_allowed("elm", state => state.readers.put(("elm", "0"), Private("elm", moved)))
+}
+
+test "a new trial has a sentence that was just dealt" {
+  trial = each(0, 1, 2)
+  var visit = new_visit()
+  visit.begin_trial(trial)
+  is_saved = is_allowed("elm", state => {
+    state.readers.put(("elm", "0"), Private("elm", ada_after(2)))
+    state.visits.put(("elm", "0", "0"), Private("elm", visit))
+  })
+
+  expect is_saved == (trial == 1)
 }
 
 test "a closed library's records are deleted, and nobody else's are" {
