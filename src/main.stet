@@ -18,6 +18,7 @@ import server/private_rows
 import server/saved_state
 import ./access
 import ./accounts
+import ./advice
 import ./devices
 import ./readers
 import ./state { database }
@@ -38,6 +39,7 @@ fn add_routes(edit router: http.Router<Text>) {
   devices.add_routes(edit router)
   visits.add_routes(edit router)
   trials.add_routes(edit router)
+  advice.add_routes(edit router)
   router.health("/healthz", () => true)
 }
 

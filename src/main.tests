@@ -4,14 +4,17 @@ import server/request_search
 import server/scenarios { anonymous, day, wait }
 import server/two_worlds
 import ./helpers {
-  add_device, add_reader, begin_trial, log_in, result_json, sign_up, start_visit, with_server,
+  add_device, add_reader, begin_trial, log_in, read_to_end, result_json, sign_up, start_visit,
+  with_server,
 }
 import ./reading/samples { tablet }
 
 fn set_up_library(name: Str) -> Customer {
   (library, spare) = (sign_up(name), log_in(name))
   reader = add_reader(library, name)
-  visit = start_visit(library, reader, add_device(library, reader, tablet, name))
+  device = add_device(library, reader, tablet, name)
+  _ = read_to_end(library, start_visit(library, reader, device), 93)
+  visit = start_visit(library, reader, device)
   _ = library.post("{begin_trial(library, visit).0}/result", result_json(4_000))
   _ = library.post("{begin_trial(library, visit).0}/interruption", "")
   _ = begin_trial(library, visit)

@@ -4,7 +4,8 @@ import server/store
 import ./comparison
 import ./fluency { is_confirmed, MissedWords, Reading, ReadingMs, Speed }
 import ./look { Colors, font_sizes, Look }
-import ./screen { Screen }
+import ./print { Print, print_for }
+import ./screen { looks_as_large, Screen }
 import ./staircase
 
 pub type Stage = size_down | size_up | spacing | colors
@@ -35,6 +36,27 @@ pub fn Search.start(screen: Screen, colors: Colors) -> Search? {
 
   look = Look { font_px: try font_sizes(screen).last(), spacing: :normal, colors }
   Search { screen, next: Step { stage: :size_down, look } }
+}
+
+// Whether the search for a size has ended, with or without finding one.
+pub fn Search.has_tested_size(self) -> Bool { @recommended is not none or @next is none }
+
+// Whether she has read fluently in these colors and this spacing, at a size that looked no larger
+// than `print` does on `screen`.
+pub spec fn Search.was_fluent_in(self, print: Print, screen: Screen) -> Bool {
+  any reading in @readings {
+    reading.is_fluent(@best_speed)
+      and looks_as_large(print.font_px, screen, reading.look.font_px, @screen)
+      and reading.look.spacing == print.spacing
+      and reading.look.colors == print.colors
+  }
+}
+
+pub fn Search.recommended_print(self, screen: Screen) -> Print? {
+  claim (result is none) == (@recommended is none)
+  claim if result is some(print) { @was_fluent_in(print, screen) }
+
+  print_for(try @recommended, @screen, screen)
 }
 
 // Adds her reading of the next step's look, and moves on.

@@ -1,0 +1,103 @@
+import server/scenarios
+import ./helpers {
+  add_device, add_reader, begin_trial, device_json, read_to_end, result_json, sign_up, start_visit,
+  with_server,
+}
+import ./reading/samples { phone, tablet }
+import ./reading/screen
+
+fn id_of(path: Str) -> Str { path.cut_last('/').1 else panic("that isn't a path") }
+
+test "she gets settings for each of her devices, as they are now" with scenarios {
+  with_server(() => {
+    elm = sign_up("elm")
+    ada = add_reader(elm)
+    device = add_device(elm, ada, tablet)
+    _ = read_to_end(elm, start_visit(elm, ada, device), 37)
+    _ = add_device(elm, ada, phone, "phone")
+
+    settings = elm.get("{ada}/settings")
+    expect settings.int_at("devices.0.print.font_px") == 37
+    expect settings.text_at("devices.1.name") == "phone"
+    expect settings.int_at("devices.1.print.font_px") == 34  // 33.3, rounded up
+
+    _ = elm.put("{ada}/devices/{device}", device_json("tablet", screen.Screen {
+      ..tablet,
+      distance_mm: 800,
+    }))
+
+    expect elm.get("{ada}/settings").int_at("devices.0.print.font_px") == 74
+  })
+}
+
+test "settings come from her latest visit to find a size, even if she stopped there"
+    with scenarios {
+  with_server(() => {
+    elm = sign_up("elm")
+    ada = add_reader(elm)
+    device = add_device(elm, ada, tablet)
+    first = start_visit(elm, ada, device)
+    expect elm.get("{ada}/settings").text_at("error") == "size_not_tested"
+    _ = read_to_end(elm, first, 24)
+
+    second = start_visit(elm, ada, device)
+    expect elm.get("{ada}/settings?visit_id={id_of(second)}").text_at("error") == "size_not_tested"
+    while elm.get(second).text_at("stage") != "spacing" {
+      expect elm.get("{ada}/settings").int_at("devices.0.print.font_px") == 24
+      (trial, shown) = begin_trial(elm, second)
+      _ = elm.post(
+        "{trial}/result",
+        result_json(4_000, if shown.int_at("print.font_px") < 47 { 4 } else { 0 }),
+      )
+    }
+
+    expect elm.get("{ada}/settings").int_at("devices.0.print.font_px") == 47
+    expect elm.get("{ada}/settings?visit_id={id_of(first)}").int_at("devices.0.print.font_px") == 24
+  })
+}
+
+test "once she can't read any size, an older visit's settings aren't offered" with scenarios {
+  with_server(() => {
+    elm = sign_up("elm")
+    ada = add_reader(elm)
+    device = add_device(elm, ada, tablet)
+    _ = read_to_end(elm, start_visit(elm, ada, device), 24)
+    later = start_visit(elm, ada, device)
+    for _ in 0..2 {
+      _ = elm.post("{begin_trial(elm, later).0}/result", result_json(30_000, 9))
+    }
+
+    expect elm.get("{ada}/settings").text_at("error") == "no_fluent_size"
+  })
+}
+
+// Before each of her readings, `interruptions` says how many trials are begun and never finished.
+test "interruptions change nothing about what she's shown or told" (interruptions: [u8; 23])
+    with scenarios {
+  with_server(() => {
+    elm = sign_up("elm")
+    ada = add_reader(elm)
+    device = add_device(elm, ada, tablet)
+    (calm, noisy) = (start_visit(elm, ada, device), start_visit(elm, ada, device))
+    for count in interruptions {
+      for i in 0..count % 3 {
+        (trial, _) = begin_trial(elm, noisy)
+        if i == 1 { _ = elm.post("{trial}/interruption", "") }
+      }
+
+      prints = [calm, noisy].map(visit => {
+        (trial, shown) = begin_trial(elm, visit)
+        _ = elm.post(
+          "{trial}/result",
+          result_json(if shown.int_at("print.font_px") < 30 { 8_000 } else { 4_000 }),
+        )
+        shown.json_at("print")
+      })
+
+      expect prints[0] == prints[1]
+    }
+
+    expect elm.get(noisy).json_at("is_complete") == "true"
+    expect elm.get(noisy).json_at("recommended") == elm.get(calm).json_at("recommended")
+  })
+}
