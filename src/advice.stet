@@ -6,12 +6,14 @@ import server/verbs { Verbs }
 import ./access { Viewer }
 import ./reading/print { Print }
 import ./reading/search { Search }
+import ./reading/trend { SizeChange }
 import ./reading/visit { Visit }
 import ./state { database, Device, State }
 import ./visits { VisitResponse }
 
 pub fn add_routes(edit router: http.Router<Text>) {
   router.read("GET /readers/:reader_id/settings", show_settings)
+  router.read("GET /readers/:reader_id/comparison", compare)
 }
 
 data WhichVisit is http.Query { visit_id: Text? }
@@ -55,18 +57,60 @@ fn settings_for(search: Search, devices: [(Text, Device)]) -> List<DeviceSetting
   })
 }
 
-// The visit that was asked for, or else her latest in which the search for a size has ended.
-fn tested_visit(state: State, viewer: Viewer, reader_id: Str, wanted: Text?) -> (Text, Visit) {
+data WhichVisits is http.Query { earlier: Text?, later: Text? }
+
+data ComparisonResponse {
+  earlier: VisitResponse,
+  later: VisitResponse,
+  size: SizeChange,
+  words_per_minute_change: Int?,
+}
+
+ComparisonResponse is Json { writes_null = true }
+
+fn compare(
+  caller: SignedIn<Text>,
+  request: Request,
+  reader_id: Str,
+  which: WhichVisits,
+) -> ComparisonResponse {
+  database.read(request, state => {
+    viewer = access.viewer_for(caller)
+    _ = access.reader(state, viewer, reader_id)
+    (later_id, later) = tested_visit(state, viewer, reader_id, which.later)
+    (earlier_id, earlier) = tested_visit(state, viewer, reader_id, which.earlier, before: later_id)
+    error.check(earlier_id < later_id, "The earlier visit has to come before the later one.")
+
+    (was, now) = (earlier.search.best_speed, later.search.best_speed)
+    ComparisonResponse {
+      earlier: visits.describe(earlier_id, earlier),
+      later: visits.describe(later_id, later),
+      size: trend.size_change(earlier.search, later.search),
+      words_per_minute_change: if was > 0 and now > 0 { now - was } else { none },
+    }
+  })
+}
+
+// The visit that was asked for, or else the latest in which the search for a size has ended. Ids
+// are in the order that visits began, so `before` leaves out that visit and all later ones.
+fn tested_visit(
+  state: State,
+  viewer: Viewer,
+  reader_id: Str,
+  wanted: Text?,
+  before: Str? = none,
+) -> (Text, Visit) {
   if wanted is some(id) {
     visit = access.visit(state, viewer, reader_id, id)
     if visit.search.has_tested_size() { return (id, visit) }
   } else {
     for row in state.visits.all().under((viewer.library(), reader_id)).reversed() {
       id = row.key().2
+      if before is some(limit) and id >= limit { continue }
       visit = access.visit(state, viewer, reader_id, id)
       if visit.search.has_tested_size() { return (id, visit) }
     }
   }
 
-  fail error.conflict("Her size hasn't been tested yet.", code: "size_not_tested")
+  fail error.conflict("That needs a visit on which her size was tested.", code: "size_not_tested")
 }

@@ -4,7 +4,7 @@ import ./helpers {
   with_server,
 }
 import ./reading/samples { phone, tablet }
-import ./reading/screen
+import ./reading/screen { Screen }
 
 fn id_of(path: Str) -> Str { path.cut_last('/').1 else panic("that isn't a path") }
 
@@ -21,7 +21,7 @@ test "she gets settings for each of her devices, as they are now" with scenarios
     expect settings.text_at("devices.1.name") == "phone"
     expect settings.int_at("devices.1.print.font_px") == 34  // 33.3, rounded up
 
-    _ = elm.put("{ada}/devices/{device}", device_json("tablet", screen.Screen {
+    _ = elm.put("{ada}/devices/{device}", device_json("tablet", Screen {
       ..tablet,
       distance_mm: 800,
     }))
@@ -68,6 +68,38 @@ test "once she can't read any size, an older visit's settings aren't offered" wi
     }
 
     expect elm.get("{ada}/settings").text_at("error") == "no_fluent_size"
+
+    compared = elm.get("{ada}/comparison")
+    expect compared.json_at("size") == `{"trend":"unknown","percent":null}`
+    expect compared.json_at("words_per_minute_change") == "null"
+  })
+}
+
+test "her last two visits are compared, or any two that she names" with scenarios {
+  with_server(() => {
+    elm = sign_up("elm")
+    ada = add_reader(elm)
+    (on_tablet, on_phone) = (add_device(elm, ada, tablet), add_device(elm, ada, phone))
+    first = start_visit(elm, ada, on_tablet)
+    _ = read_to_end(elm, first, 19)
+    expect elm.get("{ada}/comparison").text_at("error") == "size_not_tested"
+
+    second = start_visit(elm, ada, on_tablet)
+    _ = read_to_end(elm, second, 30)
+    _ = start_visit(elm, ada, on_tablet)  // She leaves before reading anything.
+    _ = read_to_end(elm, start_visit(elm, ada, on_phone), 27, best_ms: 5_000)
+
+    latest = elm.get("{ada}/comparison")
+    expect latest.text_at("earlier.id") == id_of(second)
+    expect latest.json_at("size") == `{"trend":"about_the_same","percent":100}`
+    expect latest.int_at("words_per_minute_change") == -30
+
+    for query in ["earlier={id_of(first)}", "later={id_of(second)}"] {
+      expect elm.get("{ada}/comparison?{query}").json_at("size")
+        == `{"trend":"needs_larger","percent":157}`
+    }
+
+    expect elm.get("{ada}/comparison?earlier={id_of(second)}&later={id_of(first)}").status() == 400
   })
 }
 

@@ -46,14 +46,19 @@ pub fn result_json(reading_ms: Int, missed_words: Int = 0) -> Text {
   json.object().put("reading_ms", reading_ms).put("missed_words", missed_words).finish()
 }
 
-// Completes a visit as a reader who manages 150 words a minute, and half that in print under
+// Completes a visit as a reader who takes `best_ms` for a sentence, and twice that in print under
 // `smallest_px`. Returns the sentences that she saw.
-pub fn read_to_end(library: TestClient, visit: Str, smallest_px: Int) -> List<Text> {
+pub fn read_to_end(
+  library: TestClient,
+  visit: Str,
+  smallest_px: Int,
+  best_ms: Int = 4_000,
+) -> List<Text> {
   var seen = List<Text>()
   loop {
     (trial, shown) = begin_trial(library, visit)
     seen.push(shown.text_at("sentence"))
-    reading_ms = if shown.int_at("print.font_px") >= smallest_px { 4_000 } else { 8_000 }
+    reading_ms = if shown.int_at("print.font_px") >= smallest_px { best_ms } else { 2 * best_ms }
     reply = library.post("{trial}/result", result_json(reading_ms))
     if reply.json_at("is_complete") == "true" { return seen }
   }

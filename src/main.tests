@@ -13,7 +13,10 @@ fn set_up_library(name: Str) -> Customer {
   (library, spare) = (sign_up(name), log_in(name))
   reader = add_reader(library, name)
   device = add_device(library, reader, tablet, name)
-  _ = read_to_end(library, start_visit(library, reader, device), 93)
+  for _ in 0..2 {
+    _ = read_to_end(library, start_visit(library, reader, device), 93)
+  }
+
   visit = start_visit(library, reader, device)
   _ = library.post("{begin_trial(library, visit).0}/result", result_json(4_000))
   _ = library.post("{begin_trial(library, visit).0}/interruption", "")

@@ -1,0 +1,18 @@
+import ./samples { phone, tablet }
+
+test "one step of the chart is about the same, and two are a change" {
+  expect change_between(30, tablet, 37, tablet)
+    == SizeChange { trend: :about_the_same, percent: 123 }
+  expect change_between(30, tablet, 24, tablet)
+    == SizeChange { trend: :about_the_same, percent: 80 }
+  expect change_between(30, tablet, 47, tablet) == SizeChange { trend: :needs_larger, percent: 156 }
+  expect change_between(30, tablet, 19, tablet)
+    == SizeChange { trend: :manages_smaller, percent: 63 }
+}
+
+test "sizes are compared by how large they look, and not by their pixels" {
+  expect change_between(30, tablet, 27, phone)
+    == SizeChange { trend: :about_the_same, percent: 100 }
+  closer = Screen { ..tablet, distance_mm: 200 }
+  expect change_between(30, tablet, 30, closer) == SizeChange { trend: :needs_larger, percent: 200 }
+}
