@@ -11,6 +11,8 @@ import ./state { database, Name, Reader }
 pub fn add_routes(edit router: http.Router<Text>) {
   router.write("POST /readers", create)
   router.read("GET /readers", list)
+  router.write("PUT /readers/:id", rename)
+  router.write("DELETE /readers/:id", delete)
 }
 
 data NewReader is Json { name: Name }
@@ -38,5 +40,23 @@ fn list(caller: SignedIn<Text>, request: Request, paging: Paging) -> ReadersResp
     })
 
     ReadersResponse { readers: page.items, next: page.next }
+  })
+}
+
+fn rename(caller: SignedIn<Text>, request: Request, id: Str, new: NewReader) -> Response {
+  database.write(request, caller, (state, tx) => {
+    reader = access.reader(state, access.writer_for(tx), id)
+    state.readers.put((tx.user_id, id), Private(tx.user_id, Reader { ..reader, name: new.name }))
+    http.json_of(200, ReaderResponse { id, name: new.name })
+  })
+}
+
+fn delete(caller: SignedIn<Text>, request: Request, id: Str) -> Response {
+  database.write(request, caller, (state, tx) => {
+    _ = access.reader(state, access.writer_for(tx), id)
+    state.readers.remove((tx.user_id, id))
+    _ = state.devices.remove_range(:under((tx.user_id, id)))
+    _ = state.visits.remove_range(:under((tx.user_id, id)))
+    http.empty(204)
   })
 }

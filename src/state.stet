@@ -101,6 +101,12 @@ pub State is saved_state.Stored {
 
     tx.guard_rule("a visit belongs to a reader", visits_have_readers)
 
+    nothing_left = readers.all_changes(before.readers, (key, _, row) => {
+      row is not none or (devices.count_under(key) == 0 and visits.count_under(key) == 0)
+    })
+
+    tx.guard_rule("a removed reader leaves no device or visit", nothing_left)
+
     tx.guard_rule(
       "a library's readers are within its quota",
       readers.count_under(library) <= max_readers,

@@ -102,6 +102,21 @@ test "a new trial has a sentence that was just dealt" {
   expect is_saved == (trial == 1)
 }
 
+test "a removed reader leaves no device or visit" {
+  var before = State {}, tx = saved_state.fake_tx("elm", Moment.epoch())
+  add_reader(edit before, "elm", 0)
+  if each(true, false) {
+    add_device(edit before, "elm", 0, 0)
+  } else {
+    add_visit(edit before, "elm", 0, 0)
+  }
+
+  var after = copy before
+  after.readers.remove(("elm", "0"))
+  saved_state.run_rules(before, after, edit tx)
+  expect tx.broken_rule is not none
+}
+
 test "a closed library's records are deleted, and nobody else's are" {
   var state = State {}, tx = saved_state.fake_tx("elm", Moment.epoch())
   for library in ["elm", "oak"] {
