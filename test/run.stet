@@ -8,9 +8,20 @@ import web
 
 data Login is Json { name: Text, password: Text }
 data Joined is Json { token: Text }
-data NewReader is Json { name: Text }
-data Reader is Json { id: Text, name: Text }
-data Readers is Json { readers: List<Reader> }
+data Made is Json { id: Text }
+data NewVisit is Json { device_id: Text }
+data Print is Json { font_px: Int }
+data Trial is Json { id: Int, sentence: Text, print: Print }
+data TrialResult is Json { reading_ms: Int, missed_words: Int }
+data Visit is Json { is_complete: Bool }
+data Device is Json { print: Print }
+data Settings is Json { devices: List<Device> }
+
+const tablet =
+  `{"name":"tablet","screen":{"width_mm":200,"width_px":1000,"height_px":750,"distance_mm":400}}`
+
+const phone =
+  `{"name":"phone","screen":{"width_mm":65,"width_px":390,"height_px":844,"distance_mm":300}}`
 
 // Starts the server, and waits until it says that it's ready.
 fn start() -> exec.Child {
@@ -27,12 +38,36 @@ fn main() {
   login = Login { name: "elm", password: "a long password" }
   token = api.post_json<Joined>("/join", json.encode(login)).token
   api.auth = web.bearer_from_secret(copy token, url)
-  reader = api.post_json<Reader>("/readers", json.encode(NewReader { name: "é".repeat(100) }))
+  name = json.object().put("name", "é".repeat(100)).finish()
+  reader = api.post_json<Made>("/readers", name).id
+  device_id = api.post_json<Made>("/readers/{reader}/devices", tablet).id
+  _ = api.post_json<Made>("/readers/{reader}/devices", phone)
+  visit = api.post_json<Made>("/readers/{reader}/visits", json.encode(NewVisit { device_id })).id
 
-  // The reader is really on the disk.
-  _ = exec.stop(server, :kill, 0s)
-  server = start()
-  if api.get_json<Readers>("/readers").readers != [reader] { panic("the reader is lost") }
+  var seen = Set<Text>()
+  loop {
+    trial = api.post_json<Trial>("/readers/{reader}/visits/{visit}/trials", "\{}")
+    if seen.has(trial.sentence) { panic("a sentence came twice") }
+    seen.add(trial.sentence)
+
+    // The server is killed during every tenth trial, and she never finishes that one.
+    if seen.size % 10 == 0 {
+      _ = exec.stop(server, :kill, 0s)
+      server = start()
+      continue
+    }
+
+    reading_ms = if trial.print.font_px >= 37 { 4_000 } else { 8_000 }
+    progress = api.post_json<Visit>(
+      "/readers/{reader}/visits/{visit}/trials/{trial.id}/result",
+      json.encode(TrialResult { reading_ms, missed_words: 0 }),
+    )
+
+    if progress.is_complete { break }
+  }
+
+  devices = api.get_json<Settings>("/readers/{reader}/settings").devices
+  if devices.map(device => device.print.font_px) != [37, 34] { panic("her settings are wrong") }
 
   // On Windows, :term is a kill.
   stopped = exec.stop(server, :term, 10s)

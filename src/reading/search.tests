@@ -116,3 +116,23 @@ test "whatever she does, the search ends, and recommends only print that she rea
     expect search.readings.count(it => it.look == look and it.missed_words == 0) >= 2
   }
 }
+
+// Real readers slow down gradually, and vary from one sentence to the next. This one is steady from
+// 30 pixels up, has 70% of her speed at 24 and 49% at 19, and is up to 15% off on each sentence.
+test "an uneven reader is nearly always given her size, in a short visit" {
+  var rng = random.new(1), found = List<Int>()
+  for _ in 0..200 {
+    search = run((look, _) => {
+      steps_too_small = [30, 24, 19, 15, 12].count(size => look.font_px < size)
+      ms = 4_000.0 / 0.7.powi(steps_too_small) / (0.85 + 0.3 * rng.float())
+      (ms.to_int(1_000, 600_000) else panic("that's a reading time"), 0)
+    })
+
+    expect search.readings.size <= 35
+    found.push(search.recommended?.font_px else panic("she was fluent"))
+  }
+
+  expect found.count(size => size == 30) >= 160
+  expect found.count(size => 24 <= size <= 37) >= 195
+  expect found.all(size => size >= 24)
+}
