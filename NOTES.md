@@ -20,3 +20,27 @@
 4. A trial that was interrupted doesn't count against me.
 5. Only my library can see or change my records.
 6. A reading that the service has accepted isn't lost, or counted twice.
+
+## Other rules
+- Her speed counts only the words that she read correctly, rounded down to whole words a minute. Her
+  best speed is the second fastest of her accurate readings in the search for a size.
+- A reading time is from 1 second to 10 minutes. If the timer slipped, interrupt the trial.
+- A sentence is sent once, and is used up even if its trial is interrupted or its visit is removed.
+  So asking for a trial ignores `idempotency-key`, and discards the visit's open trial.
+- Sentences are in English, and have 51 to 58 characters. Each is three stock phrases, so a phrase
+  can come again in another sentence, but not within 50 sentences.
+- Sizes run from 0.2 to 1.6 logMAR. A size or a spacing is skipped if the screen has no room for a
+  whole sentence in it. Settings are never shrunk to fit a device.
+- A visit keeps its screen and distance as they were when it began. If they were measured wrongly,
+  remove the visit. Settings use each device's measurements as they are now.
+- Visits and trials don't expire, and a reader may have several visits under way.
+- Settings come from the most recently begun visit in which the search for a size has ended, even if
+  she stopped before the comparisons. If she wasn't fluent at any size on it, she gets none, since
+  an older visit's may now be too small.
+- Visits are compared by how large the print looked. The trend is `needs_larger` or
+  `manages_smaller` if one size is at least 40% larger than the other, and else `about_the_same`. It's
+  `unknown` if either visit found no size.
+- A library may have 10,000 readers, 30,000 devices and 30,000 visits, and a reader 50 devices. A
+  name has up to 100 characters. Widths and distances are from 10 to 10,000 mm, and a screen's side
+  from 100 to 20,000 pixels.
+- What's deleted can stay in the server's files, and in replies kept for retries, for about a day.
