@@ -5,8 +5,8 @@
 // What must never happen, and what stops it:
 // - A reader sees a sentence twice. `Deck.deal` never repeats, `State.rules` keeps her deck from
 //   going back, and package.stet lets only trials.stet turn a number into a sentence.
-// - She's told a size that's smaller than one she read fluently. The claim on `Search` refuses that,
-//   and those in screen.stet and advice.stet carry it to each device.
+// - She's told a size that's smaller than one she read fluently. The claim on `Search` refuses
+//   that, and those in screen.stet and advice.stet carry it to each device.
 // - An interrupted trial counts against her. `Visit` gives its search only the open trial's result.
 // - A library reads another's records. access.stet's claims refuse that, whichever route tries.
 // - A library changes another's records. `State.rules` refuses that, whichever route tries.

@@ -33,6 +33,8 @@ fn next_trial(edit deck: Deck, edit visit: Visit) -> TrialResponse {
       and visit.search.next?.look.font_px == result.print.font_px
   }
 
+  claim visit.search == old visit.search
+
   step =
     visit.search.next else fail error.conflict("This visit is complete.", code: "visit_complete")
   id = deck.deal()

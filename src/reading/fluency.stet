@@ -39,7 +39,7 @@ pub fn Reading.is_fluent(self, best: Speed) -> Bool {
 }
 
 spec fn times_reached(readings: [Reading], speed: Int) -> Int {
-  readings.count(reading => reading.is_accurate() and reading.speed() >= speed)
+  readings.count(reading => reading.missed_words <= 1 and reading.speed() >= speed)
 }
 
 // The highest speed that she has reached in two accurate readings, or 0 before there are two. One
