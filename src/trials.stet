@@ -24,15 +24,18 @@ data TrialResponse is Json { id: SentenceNumber, stage: Stage, sentence: Text, p
 data TrialResult is Json { reading_ms: ReadingMs, missed_words: MissedWords }
 
 fn next_trial(edit deck: Deck, edit visit: Visit) -> TrialResponse {
-  // The sentence is new to her, and is shown at the very size that its reading will be saved with.
+  // The sentence is new to her, and is shown in the very print that its reading will be saved with.
   claim if succeeds {
     result.sentence == sentences.text_of(result.id)
       and not (old deck).has_dealt(result.id)
       and deck.has_dealt(result.id)
       and visit.open_trial == result.id
-      and visit.search.next?.look.font_px == result.print.font_px
+      and visit.search.next is some(step)
+      and result.print.is_exactly(step.look)
+      and result.stage == step.stage
   }
 
+  claim succeeds == (old visit.search.next is not none and old deck.dealt < sentences.supply)
   claim visit.search == old visit.search
 
   step =

@@ -119,3 +119,25 @@ test "whatever fails, an accepted result is kept and a retry doesn't count it tw
     expect elm.get(visit).int_at("trials_completed") == 1
   })
 }
+
+// This reader knows only what's on the screen, and not the names of the spacing and the scheme.
+test "she's told to set the very print that she read best" with scenarios {
+  with_server(() => {
+    elm = sign_up("elm")
+    ada = add_reader(elm)
+    visit = start_visit(elm, ada, add_device(elm, ada, tablet))
+    var favorites = List<Text>()
+    while elm.get(visit).json_at("is_complete") == "false" {
+      (trial, shown) = begin_trial(elm, visit)
+      font_px = shown.int_at("print.font_px")
+      has_room = shown.int_at("print.line_height_px") * 2 == font_px * 3
+      is_yellow = shown.text_at("print.text_color") == "#ffff00"
+      if has_room and is_yellow { favorites.push(shown.json_at("print")) }
+      reading_ms = 4_000 - 500 * [has_room, is_yellow].count(helps => helps)
+      _ = elm.post("{trial}/result", result_json(reading_ms, if font_px < 30 { 5 } else { 0 }))
+    }
+
+    told = elm.get("{ada}/settings").json_at("devices.0.print")
+    expect favorites == [told, told]
+  })
+}

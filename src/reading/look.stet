@@ -30,7 +30,11 @@ pub fn Look.line_height_px(self) -> Pixels { @percent_of_font(@spacing.line_heig
 pub fn Look.letter_gap_px(self) -> Pixels { @percent_of_font(@spacing.letter_gap) }
 pub fn Look.word_gap_px(self) -> Pixels { @percent_of_font(@spacing.word_gap) }
 
-fn Look.percent_of_font(self, percent: Int) -> Int { (@font_px * percent).ceil_div(100) }
+fn Look.percent_of_font(self, percent: Int) -> Int {
+  claim (result - 1) * 100 < @font_px * percent <= result * 100
+
+  (@font_px * percent).ceil_div(100)
+}
 
 // An estimate, for a font whose average character is 0.55 of its size wide, and text in which every
 // fifth character is a space.
