@@ -49,6 +49,20 @@ fn describe_look(look: Look, screen: Screen) -> LookResponse {
 }
 
 pub fn describe(id: Str, visit: Visit) -> VisitResponse {
+  claim result.id == id and result.screen == visit.search.screen
+  claim result.trials_completed == visit.search.readings.size
+  claim (result.recommended is none) == (visit.search.recommended is none)
+
+  // This is a recommendation too, so it has to be print that she has read fluently.
+  claim if result.recommended is some(told) {
+    any reading in visit.search.readings {
+      reading.is_fluent(visit.search.best_speed)
+        and reading.look.font_px == told.font_px
+        and reading.look.spacing == told.spacing
+        and reading.look.colors == told.colors
+    }
+  }
+
   search = visit.search
   VisitResponse {
     id,

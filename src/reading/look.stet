@@ -3,6 +3,9 @@ import json { Json }
 import ./screen { Pixels, Screen }
 import ./sentences
 
+// A saved reading has only the names of its spacing and colors. So don't edit a row of these two
+// tables, or a reader could be told to set print that she never saw. Add a row instead.
+
 // The columns are percentages of the font's size. The gaps are added to the font's own.
 pub table Spacing | line_height: Int | letter_gap: Int | word_gap: Int {
   normal          | 120              | 0               | 0
@@ -26,15 +29,25 @@ pub type FontSize = Int where 1 <= it <= 20_000
 // The size is in the pixels of one screen, so it's what a reader really saw there.
 pub data Look { font_px: FontSize, spacing: Spacing, colors: Colors }
 
-pub fn Look.line_height_px(self) -> Pixels { @percent_of_font(@spacing.line_height) }
-pub fn Look.letter_gap_px(self) -> Pixels { @percent_of_font(@spacing.letter_gap) }
-pub fn Look.word_gap_px(self) -> Pixels { @percent_of_font(@spacing.word_gap) }
+pub fn Look.line_height_px(self) -> Pixels {
+  claim (result - 1) * 100 < @font_px * @spacing.line_height <= result * 100
 
-fn Look.percent_of_font(self, percent: Int) -> Int {
-  claim (result - 1) * 100 < @font_px * percent <= result * 100
-
-  (@font_px * percent).ceil_div(100)
+  @percent_of_font(@spacing.line_height)
 }
+
+pub fn Look.letter_gap_px(self) -> Pixels {
+  claim (result - 1) * 100 < @font_px * @spacing.letter_gap <= result * 100
+
+  @percent_of_font(@spacing.letter_gap)
+}
+
+pub fn Look.word_gap_px(self) -> Pixels {
+  claim (result - 1) * 100 < @font_px * @spacing.word_gap <= result * 100
+
+  @percent_of_font(@spacing.word_gap)
+}
+
+fn Look.percent_of_font(self, percent: Int) -> Int { (@font_px * percent).ceil_div(100) }
 
 // An estimate, for a font whose average character is 0.55 of its size wide, and text in which every
 // fifth character is a space.

@@ -28,6 +28,18 @@ test "spacing rounds up to a whole pixel" {
   expect (look.line_height_px(), look.letter_gap_px(), look.word_gap_px()) == (32, 2, 2)
 }
 
+// Saved readings depend on what each name stands for.
+test "the spacings and the schemes keep their meanings" {
+  expect Spacing.all.map(it => "{it.name} {it.line_height} {it.letter_gap} {it.word_gap}")
+    == ["normal 120 0 0", "wide 150 5 8", "extra_wide 180 12 16"]
+  expect Colors.all.map(it => "{it.name} {it.text} {it.background}") == [
+    "black_on_white #000000 #ffffff",
+    "brown_on_cream #3b2f20 #f5ecd7",
+    "white_on_black #ffffff #000000",
+    "yellow_on_black #ffff00 #000000",
+  ]
+}
+
 fn lines_when_wrapped(text: Str, characters: Int) -> Int {
   var lines = 1, used = -1
   for word in text.words() {

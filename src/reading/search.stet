@@ -5,7 +5,7 @@ import ./comparison
 import ./fluency { is_confirmed, MissedWords, Reading, ReadingMs, Speed }
 import ./look { Colors, font_sizes, Look }
 import ./print { Print, print_for }
-import ./screen { looks_as_large, Screen }
+import ./screen { Screen }
 import ./staircase
 
 pub type Stage = size_down | size_up | spacing | colors
@@ -41,20 +41,21 @@ pub fn Search.start(screen: Screen, colors: Colors) -> Search? {
 // Whether the search for a size has ended, with or without finding one.
 pub fn Search.has_tested_size(self) -> Bool { @recommended is not none or @next is none }
 
-// Whether she has read fluently in these colors and this spacing, at a size that looked no larger
-// than `print` does on `screen`.
+// Whether she has read fluently in what `print` shows on `screen`: the same color codes, and a
+// font, line height and gaps that each looked no larger, and less than a pixel smaller.
 pub spec fn Search.was_fluent_in(self, print: Print, screen: Screen) -> Bool {
   any reading in @readings {
-    reading.is_fluent(@best_speed)
-      and looks_as_large(print.font_px, screen, reading.look.font_px, @screen)
-      and reading.look.spacing == print.spacing
-      and reading.look.colors == print.colors
+    reading.is_fluent(@best_speed) and print.reproduces(reading.look, @screen, screen)
   }
 }
 
 pub fn Search.recommended_print(self, screen: Screen) -> Print? {
   claim (result is none) == (@recommended is none)
-  claim if result is some(print) { @was_fluent_in(print, screen) }
+  claim if result is some(print) {
+    @was_fluent_in(print, screen)
+      and @recommended is some(look)
+      and print.reproduces(look, @screen, screen)
+  }
 
   print_for(try @recommended, @screen, screen)
 }
