@@ -25,10 +25,28 @@ pub fn next_look(looks: [Look], done: Size) -> Look? {
   (looks + looks.reversed()).get(done)
 }
 
+spec fn speeds_in(look: Look, readings: [Reading]) -> Int {
+  readings.sum(it => if it.look == look { it.speed() } else { 0 })
+}
+
+// Whether she was fluent in `rival` twice, and at least 5% faster than in `current`.
+spec fn clearly_beats(rival: Look, current: Look, readings: [Reading], best: Speed) -> Bool {
+  is_confirmed(rival, readings, best)
+    and speeds_in(rival, readings) * 20 >= speeds_in(current, readings) * 21
+}
+
 // The fastest look that she read fluently both times, if it clearly beat `current`. `readings` are
 // those of one comparison.
 pub fn winner(current: Look, readings: [Reading], best: Speed) -> Look {
-  claim result == current or is_confirmed(result, readings, best)
+  claim result == current or clearly_beats(result, current, readings, best)
+  claim every rival in readings {
+    if clearly_beats(rival.look, current, readings, best) {
+      result != current and speeds_in(result, readings) >= speeds_in(rival.look, readings)
+    }
+  }
+
+  // She's never moved to print that she read no faster.
+  claim result == current or speeds_in(result, readings) > speeds_in(current, readings)
 
   rivals = readings.map(reading => reading.look).filter(look => is_confirmed(look, readings, best))
   fastest = rivals.max_by(look => total_speed(look, readings)) else return current

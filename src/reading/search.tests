@@ -84,6 +84,30 @@ test "a rival doesn't win by a hair, or by being fast with missed words" {
   expect search.recommended == plain
 }
 
+// She reads 200 words a minute in other print. 2,857 ms is 210 a minute, and 2,858 ms is 209.
+test "a spacing or a scheme wins at just 5% faster over both readings" {
+  plain = Look { font_px: 30, spacing: :normal, colors: :black_on_white }
+  rival = each(Look { ..plain, spacing: :wide }, Look { ..plain, colors: :white_on_black })
+  second_ms: ReadingMs = each(2_857, 2_858)
+  var times_read = 0
+  search = run((look, _) => {
+    if look != rival {
+      return (if look.font_px >= 30 { 3_000 } else { 8_000 }, 0)
+    }
+
+    times_read += 1
+    (if times_read == 1 { 2_857 } else { second_ms }, 0)
+  })
+
+  expect search.recommended == if second_ms == 2_857 { rival } else { plain }
+}
+
+test "of two rivals that tie, the one that's tried first wins" {
+  search =
+    run((look, _) => if look.spacing is :normal { slows_below(30, look) } else { (3_000, 0) })
+  expect search.recommended?.spacing == :wide
+}
+
 test "tiring during the comparisons doesn't lose her size" {
   search = run((look, at) => if at < 9 { slows_below(30, look) } else { (30_000, 5) })
   expect search.recommended == Look { font_px: 30, spacing: :normal, colors: :black_on_white }

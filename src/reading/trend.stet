@@ -1,7 +1,7 @@
 // How the size that a reader needs has changed between two visits, even on different screens.
 import json { Json }
 import ./look { FontSize }
-import ./screen { Screen }
+import ./screen { looks_as_large, Screen }
 import ./search { Search }
 
 // It's `unknown` if she wasn't fluent at any size on one of the visits.
@@ -11,10 +11,26 @@ pub type Trend = needs_larger | about_the_same | manages_smaller | unknown
 pub data SizeChange { trend: Trend, percent: Int? }
 pub SizeChange is Json { writes_null = true }
 
+// There's a trend just when one size looks at least 40% larger than the other, or 7 to its 5.
+spec fn SizeChange.describes(self, was: Int, was_on: Screen, now: Int, now_on: Screen) -> Bool {
+  @trend is not :unknown
+    and (@trend is :needs_larger) == looks_as_large(now * 5, now_on, was * 7, was_on)
+    and (@trend is :manages_smaller) == looks_as_large(was * 5, was_on, now * 7, now_on)
+    and @percent is some(percent)
+    and looks_as_large(now * 100, now_on, was * percent, was_on)
+    and not looks_as_large(now * 100, now_on, was * (percent + 1), was_on)
+}
+
 // One step of the chart is about 126%, and two are 158%. Chance can move a result by one.
 const least_clear_percent = 140
 
 pub fn size_change(earlier: Search, later: Search) -> SizeChange {
+  claim if earlier.recommended is some(was) and later.recommended is some(now) {
+    result.describes(was.font_px, earlier.screen, now.font_px, later.screen)
+  } else {
+    result.trend is :unknown and result.percent is none
+  }
+
   match (earlier.recommended, later.recommended) {
     (some(was), some(now)) => change_between(was.font_px, earlier.screen, now.font_px, later.screen)
     else => SizeChange { trend: :unknown, percent: none }
@@ -23,6 +39,7 @@ pub fn size_change(earlier: Search, later: Search) -> SizeChange {
 
 fn change_between(was: FontSize, was_on: Screen, now: FontSize, now_on: Screen) -> SizeChange {
   claim never panics
+  claim result.describes(was, was_on, now, now_on)
 
   // How large each looks, over a common denominator.
   before = was * was_on.width_mm * now_on.width_px * now_on.distance_mm

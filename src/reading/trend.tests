@@ -16,3 +16,10 @@ test "sizes are compared by how large they look, and not by their pixels" {
   closer = Screen { ..tablet, distance_mm: 200 }
   expect change_between(30, tablet, 30, closer) == SizeChange { trend: :needs_larger, percent: 200 }
 }
+
+test "a trend begins at just 40%, in either direction" {
+  expect change_between(1000, tablet, 1399, tablet).trend == :about_the_same
+  expect change_between(1000, tablet, 1400, tablet).trend == :needs_larger
+  expect change_between(1399, tablet, 1000, tablet).trend == :about_the_same
+  expect change_between(1400, tablet, 1000, tablet).trend == :manages_smaller
+}
