@@ -78,6 +78,26 @@ pub State is saved_state.Stored {
       tx.keeps_rule("a new trial has a sentence that was just dealt", trials_are_fresh)
     proved require kept_trials_are_fresh
 
+    readings_are_kept = visits.all_changes(before.visits, (_, old_row, new_row) => {
+      later = new_row?.read(pass) else return true
+      earlier = old_row?.read(pass) else return later.search.readings.is_empty()
+      later.search == earlier.search or adds_open_trial(earlier, later)
+    })
+
+    kept_readings_are_kept =
+      tx.keeps_rule("a search changes only by the open trial's reading", readings_are_kept)
+    proved require kept_readings_are_kept
+
+    sittings_are_kept = visits.all_changes(before.visits, (_, old_row, new_row) => {
+      later = new_row?.read(pass) else return true
+      earlier = old_row?.read(pass) else return true
+      later.search.screen == earlier.search.screen and later.started_at == earlier.started_at
+    })
+
+    kept_sittings_are_kept =
+      tx.keeps_rule("a visit keeps its screen and its date", sittings_are_kept)
+    proved require kept_sittings_are_kept
+
     own_readers =
       readers.all_changes(before.readers, (key, _, row) => may_save(library, key.0, row))
     tx.guard_rule("a library changes only its own readers", own_readers)
@@ -129,6 +149,16 @@ pub State is saved_state.Stored {
       message: "This library has too many visits.",
     )
   }
+}
+
+// Whether `later` has all of the earlier readings, and one more in the look that the open trial was
+// shown in. That trial has to be closed, so that it can't count again.
+fn adds_open_trial(earlier: Visit, later: Visit) -> Bool {
+  added = later.search.readings.last() else return false
+  earlier.open_trial is not none
+    and later.open_trial is none
+    and earlier.search.next?.look == added.look
+    and later.search.readings == earlier.search.readings + [added]
 }
 
 // A row has to be under the library's own key, and readable by that library alone. A row that's

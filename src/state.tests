@@ -1,7 +1,10 @@
 // These tests break each rule in `State.rules` on purpose. The routes never do, so nothing else
 // would notice if a rule were weakened or removed.
+import ./reading/fluency { ReadingMs }
+import ./reading/look { Colors }
 import ./reading/samples { tablet }
 import ./reading/search { Search }
+import ./reading/sentences { SentenceNumber }
 
 // Returns whether the rules let `library` make this edit, starting from a State in which the
 // library "elm" has one reader, who has been dealt sentence 0.
@@ -100,6 +103,83 @@ test "a new trial has a sentence that was just dealt" {
   })
 
   expect is_saved == (trial == 1)
+}
+
+// A visit in which she took these times, and whose last trial is closed.
+fn visit_after(
+  times: [ReadingMs],
+  colors: Colors = :black_on_white,
+  screen: Screen = tablet,
+) -> Visit {
+  search = Search.start(screen, colors) else panic("there's room")
+  var visit = Visit(Moment.epoch(), "tablet", search)
+  for ms in times {
+    visit.begin_trial(0)
+    visit.finish_trial(0, ms, 0)
+  }
+
+  visit
+}
+
+fn Visit.with_trial(take self, trial: SentenceNumber) -> Visit {
+  var visit = self
+  visit.begin_trial(trial)
+  visit
+}
+
+// Returns the rule that's broken by saving `later` over `earlier`, as sentence 1 is dealt.
+fn rule_broken_by(earlier: Visit?, later: Visit) -> Text? {
+  var before = State {}, tx = saved_state.fake_tx("elm", Moment.epoch())
+  before.readers.put(("elm", "0"), Private("elm", ada_after(1)))
+  if earlier is some(visit) { before.visits.put(("elm", "0", "0"), Private("elm", visit)) }
+  var after = copy before
+  after.readers.put(("elm", "0"), Private("elm", ada_after(2)))
+  after.visits.put(("elm", "0", "0"), Private("elm", later))
+  saved_state.run_rules(before, after, edit tx)
+  tx.broken_rule.map(rule => "{rule}")
+}
+
+test "a trial may be begun, replaced, interrupted or given its reading" {
+  closed = visit_after([4_000])
+  open = closed.with_trial(0)
+  expect rule_broken_by(none, visit_after([])) is none
+  expect rule_broken_by(closed, closed.with_trial(1)) is none
+  expect rule_broken_by(open, closed.with_trial(1)) is none
+  expect rule_broken_by(open, closed) is none
+  expect rule_broken_by(open, visit_after([4_000, 5_000])) is none
+}
+
+test "a search changes only by the open trial's reading" {
+  rule = "a search changes only by the open trial's reading"
+  closed = visit_after([4_000])
+  open = closed.with_trial(0)
+  next = visit_after([4_000, 5_000])
+
+  // A reading that's lost or altered.
+  expect rule_broken_by(open, visit_after([])) == rule
+  expect rule_broken_by(open, visit_after([5_000])) == rule
+  expect rule_broken_by(open, visit_after([3_000, 5_000])) == rule
+
+  // One that counts twice, or that could count again.
+  expect rule_broken_by(open, visit_after([4_000, 5_000, 5_000])) == rule
+  expect rule_broken_by(open, next.with_trial(0)) == rule
+
+  // One with no trial, as after an interruption or in a copy of a visit.
+  expect rule_broken_by(closed, next) == rule
+  expect rule_broken_by(none, closed) == rule
+
+  // One in other print than the open trial was shown in.
+  first = visit_after([]).with_trial(0)
+  expect rule_broken_by(first, visit_after([4_000], :white_on_black)) == rule
+  expect rule_broken_by(first, visit_after([], :white_on_black).with_trial(0)) == rule
+}
+
+test "a visit keeps its screen and its date" {
+  rule = "a visit keeps its screen and its date"
+  open = visit_after([]).with_trial(0)
+  taller = Screen { ..tablet, height_px: 751 }
+  expect rule_broken_by(open, visit_after([4_000], screen: taller)) == rule
+  expect rule_broken_by(open, Visit(Moment.epoch() + 1s, "tablet", open.search)) == rule
 }
 
 test "a removed reader leaves no device or visit" {

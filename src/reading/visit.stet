@@ -44,6 +44,7 @@ pub fn Visit.interrupt_trial(edit self, trial: Int) {
 pub fn Visit.finish_trial(edit self, trial: Int, ms: ReadingMs, missed_words: MissedWords) {
   claim succeeds == (old @open_trial == trial)
   claim if fails { self == old self }
+  claim @search.screen == old @search.screen and @started_at == old @started_at
   claim if succeeds {
     @open_trial is none
       and old @search.next is some(step)
