@@ -27,6 +27,9 @@ import ./accounts
 import ./advice
 import ./devices
 import ./readers
+import ./reading/search { Search }
+import ./reading/sentences
+import ./reading/visit { Visit }
 import ./state { database }
 import ./trials
 import ./visits
@@ -38,6 +41,13 @@ claim never uses private_rows.read_as except [
   access.writer_for,
   state.State.rules,
 ]
+
+// `State.rules` can't tell which route made a change. So these say that a reading comes only from a
+// result, and that a sentence is sent only as its trial begins.
+claim never uses Search.record except [Visit.finish_trial]
+claim never uses Visit.finish_trial except [trials.finish]
+claim never uses sentences.text_of except [trials.next_trial]
+claim never uses trials.next_trial except [trials.begin]
 
 fn add_routes(edit router: http.Router<Text>) {
   accounts.add_routes(edit router)

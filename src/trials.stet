@@ -4,6 +4,7 @@ import json { Json }
 import server/http { Created, Reply, Request, Response, SignedIn }
 import server/private_rows { Private }
 import server/rules
+import server/saved_state { Tx }
 import server/verbs { Verbs }
 import ./access
 import ./reading/fluency { MissedWords, ReadingMs }
@@ -11,7 +12,7 @@ import ./reading/print { Print, print_for }
 import ./reading/search { Stage }
 import ./reading/sentences { Deck, SentenceNumber }
 import ./reading/visit { TrialNotOpen, Visit }
-import ./state { database }
+import ./state { database, State }
 import ./visits
 
 pub fn add_routes(edit router: http.Router<Text>) {
@@ -51,6 +52,18 @@ fn next_trial(edit deck: Deck, edit visit: Visit) -> TrialResponse {
 // route ignores the key, and a retry begins a fresh trial in place of the one that was lost.
 fn begin(caller: SignedIn<Text>, request: Request, reader_id: Str, visit_id: Str) -> Response {
   database.write(request, rules.caller(caller).ignore_idempotency_key(), (state, tx) => {
+    // The trial that's sent is the one that's saved as open, and her deck remembers its sentence.
+    claim if succeeds {
+      last next_trial(_, _) returned trial
+        and identical(result, Created(trial).respond())
+        and saved_visit(state, tx, reader_id, visit_id) is some(later)
+        and later.open_trial == trial.id
+        and later.search.next is some(step)
+        and trial.print.is_exactly(step.look)
+        and saved_deck(old state, tx, reader_id)?.has_dealt(trial.id) == false
+        and saved_deck(state, tx, reader_id)?.has_dealt(trial.id) == true
+    }
+
     viewer = access.writer_for(tx)
     var reader = access.reader(state, viewer, reader_id)
     var visit = access.visit(state, viewer, reader_id, visit_id)
@@ -70,6 +83,18 @@ fn finish(
   sent: TrialResult,
 ) -> Response {
   database.write(request, caller, (state, tx) => {
+    // A result is accepted just if its trial is open, and is then saved as it was sent.
+    claim succeeds == (saved_visit(old state, tx, reader_id, visit_id)?.open_trial == id)
+    claim if succeeds {
+      saved_visit(old state, tx, reader_id, visit_id) is some(earlier)
+        and saved_visit(state, tx, reader_id, visit_id) is some(later)
+        and later.search.readings.size == earlier.search.readings.size + 1
+        and later.search.readings.last()?.ms == sent.reading_ms
+        and later.search.readings.last()?.missed_words == sent.missed_words
+    }
+
+    claim state.visits.differs_only_at(old state.visits, (tx.user_id, reader_id, visit_id))
+
     var visit = access.visit(state, access.writer_for(tx), reader_id, visit_id)
     visit.finish_trial(id, sent.reading_ms, sent.missed_words) catch TrialNotOpen(_) {
       fail not_open()
@@ -88,6 +113,17 @@ fn interrupt(
   id: Int,
 ) -> Response {
   database.write(request, caller, (state, tx) => {
+    // The open trial can always be interrupted. That closes it, and leaves her search as it was.
+    claim succeeds == (saved_visit(old state, tx, reader_id, visit_id)?.open_trial == id)
+    claim if succeeds {
+      saved_visit(old state, tx, reader_id, visit_id) is some(earlier)
+        and saved_visit(state, tx, reader_id, visit_id) is some(later)
+        and later.open_trial is none
+        and later.search == earlier.search
+    }
+
+    claim state.visits.differs_only_at(old state.visits, (tx.user_id, reader_id, visit_id))
+
     var visit = access.visit(state, access.writer_for(tx), reader_id, visit_id)
     visit.interrupt_trial(id) catch TrialNotOpen(_) { fail not_open() }
     state.visits.put((tx.user_id, reader_id, visit_id), Private(tx.user_id, visit))
@@ -97,4 +133,12 @@ fn interrupt(
 
 fn not_open() -> error.Error {
   error.conflict("That trial isn't the one that's under way.", code: "trial_not_open")
+}
+
+spec fn saved_visit(state: State, tx: Tx, reader_id: Str, visit_id: Str) -> Visit? {
+  access.open(access.writer_for(tx), try state.visits.row((tx.user_id, reader_id, visit_id)))
+}
+
+spec fn saved_deck(state: State, tx: Tx, reader_id: Str) -> Deck? {
+  access.open(access.writer_for(tx), try state.readers.row((tx.user_id, reader_id)))?.deck
 }
