@@ -8,3 +8,5 @@ limits src/main.stet
   may edit ($DATA or data) including $MORE_DATA
   // A sentence is sent once, as its trial begins. Any other route would show it a second time.
   only src/trials may use src/reading/sentences.text_of
+  // That would leave a change out of the proofs of State.rules.
+  nobody may use saved_state.Tx.skip_proof

@@ -33,6 +33,10 @@ pub const database = saved_state.Database<State>.new()
 
 // Deletes the records of a library that has closed its account. The change is made as that library.
 pub fn State.remove_member(edit self, edit tx: Tx, _member_id: Str) {
+  claim @readers.count_under(old tx.user_id) == 0
+  claim @devices.count_under(old tx.user_id) == 0
+  claim @visits.count_under(old tx.user_id) == 0
+
   // A new table won't compile until it's listed here.
   State { readers: _, devices: _, visits: _ } = self
   _ = @readers.remove_range(:under(tx.user_id))
@@ -100,14 +104,17 @@ pub State is saved_state.Stored {
 
     own_readers =
       readers.all_changes(before.readers, (key, _, row) => may_save(library, key.0, row))
-    tx.guard_rule("a library changes only its own readers", own_readers)
+    kept_own_readers = tx.keeps_rule("a library changes only its own readers", own_readers)
+    proved require kept_own_readers
 
     own_devices =
       devices.all_changes(before.devices, (key, _, row) => may_save(library, key.0, row))
-    tx.guard_rule("a library changes only its own devices", own_devices)
+    kept_own_devices = tx.keeps_rule("a library changes only its own devices", own_devices)
+    proved require kept_own_devices
 
     own_visits = visits.all_changes(before.visits, (key, _, row) => may_save(library, key.0, row))
-    tx.guard_rule("a library changes only its own visits", own_visits)
+    kept_own_visits = tx.keeps_rule("a library changes only its own visits", own_visits)
+    proved require kept_own_visits
 
     devices_have_readers = devices.all_changes(before.devices, ((owner, reader_id, _), _, row) => {
       row is none or readers.has((owner, reader_id))
@@ -125,7 +132,8 @@ pub State is saved_state.Stored {
       row is not none or (devices.count_under(key) == 0 and visits.count_under(key) == 0)
     })
 
-    tx.guard_rule("a removed reader leaves no device or visit", nothing_left)
+    kept_nothing_left = tx.keeps_rule("a removed reader leaves no device or visit", nothing_left)
+    proved require kept_nothing_left
 
     tx.guard_rule(
       "a library's readers are within its quota",
@@ -148,8 +156,24 @@ pub State is saved_state.Stored {
       visits.count_under(library) <= max_visits,
       message: "This library has too many visits.",
     )
+
+    if not tx.skips_proof {
+      proved require if before.has_no_orphans() { after.has_no_orphans() }
+    }
   }
 }
+
+// Whether every device and every visit belongs to a reader.
+spec fn State.has_no_orphans(self) -> Bool {
+  every library: Text, reader_id: Text, id: Text {
+    if @readers.row((library, reader_id)) is none {
+      @devices.row((library, reader_id, id)) is none
+        and @visits.row((library, reader_id, id)) is none
+    }
+  }
+}
+
+pub proof fn new_state_has_no_orphans() { claim State {}.has_no_orphans() }
 
 // Whether `later` has all of the earlier readings, and one more in the look that the open trial was
 // shown in. That trial has to be closed, so that it can't count again.

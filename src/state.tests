@@ -79,6 +79,31 @@ test "a visit is added only by its reader's library" {
   expect not is_allowed("elm", state => add_visit(edit state, "elm", 1, 0))
 }
 
+test "a device or a visit is removed only by its own library" {
+  (library, is_device) = (each("elm", "oak"), each(true, false))
+  var before = State {}, tx = saved_state.fake_tx(library, Moment.epoch())
+  add_reader(edit before, "elm", 0)
+  add_device(edit before, "elm", 0, 0)
+  add_visit(edit before, "elm", 0, 0)
+
+  var after = copy before
+  if is_device {
+    after.devices.remove(("elm", "0", "0"))
+  } else {
+    after.visits.remove(("elm", "0", "0"))
+  }
+
+  saved_state.run_rules(before, after, edit tx)
+  expect (tx.broken_rule is none) == (library == "elm")
+}
+
+test "a device or a visit can't be saved for another library to read" {
+  key = ("elm", "0", "0")
+  device = Device { name: "tablet", screen: tablet }
+  expect not is_allowed("elm", state => state.devices.put(key, Private("oak", device)))
+  expect not is_allowed("elm", state => state.visits.put(key, Private("oak", new_visit())))
+}
+
 test "a library has at most 30,000 visits" {
   expect is_allowed("elm", state => for i in 0..30_000 { add_visit(edit state, "elm", 0, i) })
   expect not is_allowed("elm", state => for i in 0..30_001 { add_visit(edit state, "elm", 0, i) })
