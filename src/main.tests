@@ -1,7 +1,7 @@
 // Tests of the whole server. The first three find each route by themselves.
 import server/access_test { Customer }
 import server/request_search
-import server/scenarios { anonymous, day, wait }
+import server/scenarios { TestClient, anonymous, day, send_unlogged, wait }
 import server/two_worlds
 import ./helpers {
   add_device, add_reader, begin_trial, log_in, read_to_end, result_json, sign_up, start_visit,
@@ -43,6 +43,36 @@ test "nobody else can tell that a library has a reader, or that she has visited"
     _ = worlds.secretly(owner: elm, outsiders: [oak, anonymous()], () => {
       ada = add_reader(elm)
       begin_trial(elm, start_visit(elm, ada, add_device(elm, ada, tablet))).1
+    })
+  })
+}
+
+// Completes a visit as a reader who is slow in print under `smallest_px`. The scene doesn't record
+// these calls, or the outsiders would try every word of every sentence in each part of each path.
+fn read_off_the_record(library: TestClient, visit: Str, smallest_px: Int) {
+  loop {
+    shown = send_unlogged(library.new_request("POST", "{visit}/trials", ""))
+    body = result_json(if shown.int_at("print.font_px") >= smallest_px { 4_000 } else { 8_000 })
+    reply =
+      send_unlogged(library.new_request("POST", "{visit}/trials/{shown.int_at("id")}/result", body))
+    if reply.json_at("is_complete") == "true" { return }
+  }
+}
+
+test "nobody else can tell her results, her settings or how her visits compare" with scenarios {
+  set_time_limit(5m)
+  two_worlds.run(with_server, worlds => {
+    (elm, oak) = (sign_up("elm"), sign_up("oak"))
+    _ = worlds.secretly(owner: elm, outsiders: [oak, anonymous()], () => {
+      ada = add_reader(elm)
+      device = add_device(elm, ada, tablet)
+      for smallest_px in [30, 93] {
+        read_off_the_record(elm, start_visit(elm, ada, device), smallest_px)
+      }
+
+      expect elm.get("{ada}/settings").status() == 200
+      expect elm.get("{ada}/comparison").status() == 200
+      elm.get("{ada}/visits")
     })
   })
 }
