@@ -26,6 +26,7 @@ import ./access
 import ./accounts
 import ./advice
 import ./devices
+import ./privacy
 import ./readers
 import ./reading/search { Search }
 import ./reading/sentences

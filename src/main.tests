@@ -77,6 +77,23 @@ test "nobody else can tell her results, her settings or how her visits compare" 
   })
 }
 
+// An outsider with no records is refused before any list is walked, so this one has some.
+test "a library's own lists and settings don't depend on another's records" with scenarios {
+  set_time_limit(5m)
+  two_worlds.run(with_server, worlds => {
+    (elm, oak) = (sign_up("elm"), sign_up("oak"))
+    bea = add_reader(oak)
+    read_off_the_record(oak, start_visit(oak, bea, add_device(oak, bea, tablet)), 93)
+    _ = worlds.secretly(owner: elm, outsiders: [oak], () => {
+      ada = add_reader(elm)
+      read_off_the_record(elm, start_visit(elm, ada, add_device(elm, ada, tablet)), 74)
+      elm.get("{ada}/settings")
+    })
+
+    worlds.also_get(["/readers?limit=1", "{bea}/visits?limit=1"])
+  })
+}
+
 test "an old session needs the password to delete the account" with scenarios {
   with_server(() => {
     elm = sign_up("elm")
