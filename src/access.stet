@@ -53,7 +53,32 @@ pub fn visit(state: State, viewer: Viewer, reader_id: Str, id: Str) -> Visit {
 
 // All of a reader's devices with their ids, oldest first.
 pub fn devices(state: State, viewer: Viewer, reader_id: Str) -> List<(Text, Device)> {
+  claim if succeeds {
+    every (id, device) in result { saved_device(state, viewer, reader_id, id) == device }
+  }
+
+  claim if succeeds {
+    every id: Text {
+      if saved_device(state, viewer, reader_id, id) is not none {
+        any item in result { item.0 == id }
+      }
+    }
+  }
+
   _ = reader(state, viewer, reader_id)
   rows = state.devices.all().under((viewer.library(), reader_id)).to_list()
   rows.map((((_, _, id), stored)) => (id, found(viewer, stored)))
+}
+
+// What's saved for the viewer, for claims to speak of.
+pub spec fn saved_reader(state: State, viewer: Viewer, id: Str) -> Reader? {
+  open(viewer, try state.readers.row((viewer.library(), id)))
+}
+
+pub spec fn saved_device(state: State, viewer: Viewer, reader_id: Str, id: Str) -> Device? {
+  open(viewer, try state.devices.row((viewer.library(), reader_id, id)))
+}
+
+pub spec fn saved_visit(state: State, viewer: Viewer, reader_id: Str, id: Str) -> Visit? {
+  open(viewer, try state.visits.row((viewer.library(), reader_id, id)))
 }

@@ -3,7 +3,7 @@ import error
 import json { Json }
 import server/http { Request, SignedIn }
 import server/verbs { Verbs }
-import ./access { Viewer }
+import ./access { saved_device, saved_visit, Viewer }
 import ./reading/print { Print }
 import ./reading/search { Search }
 import ./reading/trend { SizeChange }
@@ -27,20 +27,51 @@ fn show_settings(
   which: WhichVisit,
 ) -> SettingsResponse {
   database.read(request, state => {
-    viewer = access.viewer_for(caller)
-    devices = access.devices(state, viewer, reader_id)
-    (id, visit) = tested_visit(state, viewer, reader_id, which.visit_id)
-
-    // An older visit's settings would be too small for someone whose sight has faded since.
-    if visit.search.recommended is none {
-      fail error.conflict("She wasn't fluent at any size on that visit.", code: "no_fluent_size")
-    }
-
-    SettingsResponse {
-      visit: visits.describe(id, visit),
-      devices: settings_for(visit.search, devices),
-    }
+    her_settings(state, access.viewer_for(caller), reader_id, which.visit_id)
   })
+}
+
+fn her_settings(state: State, viewer: Viewer, reader_id: Str, wanted: Text?) -> SettingsResponse {
+  // Each print suits that device as it's measured now, and she read it on the visit that's named.
+  claim if succeeds {
+    saved_visit(state, viewer, reader_id, result.visit.id) is some(visit)
+      and every told in result.devices {
+        saved_device(state, viewer, reader_id, told.id) is some(device)
+          and visit.search.was_fluent_in(told.print, device.screen)
+      }
+  }
+
+  // No device is left out.
+  claim if succeeds {
+    every id: Text {
+      if saved_device(state, viewer, reader_id, id) is not none {
+        any told in result.devices { told.id == id }
+      }
+    }
+  }
+
+  // It's the visit that she asked for, or else no later one has tested her size.
+  claim if succeeds and wanted is some(id) { result.visit.id == id }
+  claim if succeeds and wanted is none {
+    every id: Text {
+      if saved_visit(state, viewer, reader_id, id) is some(other) {
+        id <= result.visit.id or not other.search.has_tested_size()
+      }
+    }
+  }
+
+  devices = access.devices(state, viewer, reader_id)
+  (id, visit) = tested_visit(state, viewer, reader_id, wanted)
+
+  // An older visit's settings would be too small for someone whose sight has faded since.
+  if visit.search.recommended is none {
+    fail error.conflict("She wasn't fluent at any size on that visit.", code: "no_fluent_size")
+  }
+
+  SettingsResponse {
+    visit: visits.describe(id, visit),
+    devices: settings_for(visit.search, devices),
+  }
 }
 
 fn settings_for(search: Search, devices: [(Text, Device)]) -> List<DeviceSettings> {
@@ -100,6 +131,20 @@ fn tested_visit(
   wanted: Text?,
   before: Str? = none,
 ) -> (Text, Visit) {
+  claim if succeeds {
+    saved_visit(state, viewer, reader_id, result.0) == result.1
+      and result.1.search.has_tested_size()
+      and (wanted is none or wanted == result.0)
+  }
+
+  claim if succeeds and wanted is none {
+    is_before(result.0, before) and every id: Text {
+      if saved_visit(state, viewer, reader_id, id) is some(other) and is_before(id, before) {
+        id <= result.0 or not other.search.has_tested_size()
+      }
+    }
+  }
+
   if wanted is some(id) {
     visit = access.visit(state, viewer, reader_id, id)
     if visit.search.has_tested_size() { return (id, visit) }
@@ -113,4 +158,8 @@ fn tested_visit(
   }
 
   fail error.conflict("That needs a visit on which her size was tested.", code: "size_not_tested")
+}
+
+spec fn is_before(id: Str, limit: Str?) -> Bool {
+  if limit is some(end) { id < end } else { true }
 }

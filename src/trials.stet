@@ -136,9 +136,9 @@ fn not_open() -> error.Error {
 }
 
 spec fn saved_visit(state: State, tx: Tx, reader_id: Str, visit_id: Str) -> Visit? {
-  access.open(access.writer_for(tx), try state.visits.row((tx.user_id, reader_id, visit_id)))
+  access.saved_visit(state, access.writer_for(tx), reader_id, visit_id)
 }
 
 spec fn saved_deck(state: State, tx: Tx, reader_id: Str) -> Deck? {
-  access.open(access.writer_for(tx), try state.readers.row((tx.user_id, reader_id)))?.deck
+  access.saved_reader(state, access.writer_for(tx), reader_id)?.deck
 }
