@@ -1,3 +1,4 @@
+import ./phrases
 import ./samples { phone, tablet }
 
 test "a screen gets the chart's sizes that it has room for" {
@@ -40,8 +41,11 @@ test "the spacings and the schemes keep their meanings" {
   ]
 }
 
-fn lines_when_wrapped(text: Str, characters: Int) -> Int {
-  var lines = 1, used = -1
+// A place in wrapped text is a count of lines, and how many characters of the last one are used.
+const start_of_text = (1, -1)
+
+fn after_words(at: (Int, Int), text: Str, characters: Int) -> (Int, Int) {
+  var lines = at.0, used = at.1
   for word in text.words() {
     used += 1 + word.size
     if used > characters {
@@ -50,14 +54,31 @@ fn lines_when_wrapped(text: Str, characters: Int) -> Int {
     }
   }
 
-  lines
+  (lines, used)
 }
 
 test "no sentence takes more lines than are allowed for" (number: sentences.SentenceNumber) {
   text = sentences.text_of(number)
   for characters in 10..60 {
-    expect lines_when_wrapped(text, characters) <= most_lines(characters)
+    expect after_words(start_of_text, text, characters).0 <= most_lines(characters)
   }
+}
+
+// Few sentences take the most lines, so drawing some isn't enough. This follows every place at
+// which a phrase can end.
+test "the lines that are allowed for are just what the worst sentence takes" {
+  characters = each(10..58)
+  var places = Set.of([start_of_text])
+  for list in [
+    phrases.people.map(it => "{it}"),
+    phrases.deeds.map(it => "{it}"),
+    phrases.endings.map(it => "{it}."),
+  ] {
+    places =
+      Set.of(places.keys().flat_map(at => list.map(text => after_words(at, text, characters))))
+  }
+
+  expect places.keys().map(at => at.0).max() == most_lines(characters)
 }
 
 fn luminance(color: Str) -> F64 {

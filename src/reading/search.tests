@@ -1,6 +1,7 @@
 import random
 import ./look { Spacing }
-import ./samples { tablet }
+import ./model { Model }
+import ./samples { phone, tablet }
 
 // The tablet's sizes are 10, 12, 15, 19, 24, 30, 37, 47, 59, 74 and 93.
 // `read` is given a look and the number of readings so far, and returns a time and missed words.
@@ -159,4 +160,36 @@ test "an uneven reader is nearly always given her size, in a short visit" {
   expect found.count(size => size == 30) >= 160
   expect found.count(size => 24 <= size <= 37) >= 195
   expect found.all(size => size >= 24)
+}
+
+// A reader who slows down below some size, is uneven, and now and then does anything at all.
+fn erratic_reading(seed: Int, look: Look, at: Int) -> (ReadingMs, MissedWords) {
+  var person = random.new(seed), moment = random.new(seed * 100 + at + 1)
+  (smallest_px, usual_ms) = (person.below(100), [2_000, 4_000, 13_000][person.below(3)])
+  if moment.below(10) < person.below(5) { return (1_000 + moment.below(20_000), moment.below(4)) }
+  slowdown = if look.font_px < smallest_px { 140 } else { 100 }
+  (usual_ms * (slowdown + moment.below(30)) / 100, if moment.below(5) == 0 { 1 } else { 0 })
+}
+
+// The short tablet has no room for some spacings, and the distant phone has only two sizes.
+test "the search shows and recommends just what a plain model does" (seed: u32, colors: Colors) {
+  screens = [
+    tablet,
+    phone,
+    Screen { ..tablet, height_px: 450 },
+    Screen { ..phone, distance_mm: 2_000 },
+  ]
+  for i, screen in screens {
+    reader = Int(seed) * 4 + i
+    var search = Search.start(screen, colors) else panic("there's room"), model = Model {}
+    while search.next is some(step) {
+      expect search.readings.size < 45 + 14
+      (ms, missed_words) = erratic_reading(reader, step.look, search.readings.size)
+      search.record(ms, missed_words)
+    }
+
+    recommended = model.run(screen, colors, (look, at) => erratic_reading(reader, look, at))
+    expect search.readings == model.readings
+    expect search.recommended == recommended and search.best_speed == model.best
+  }
 }
