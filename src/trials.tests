@@ -1,9 +1,11 @@
 import tasks
-import server/scenarios { TestClient, kill, start }
+import server/scenarios { TestClient, day, kill, power_loss, start, wait }
 import ./helpers {
-  add_device, add_reader, begin_trial, read_to_end, result_json, sign_up, start_visit, with_server,
+  add_device, add_reader, begin_trial, device_json, read_to_end, result_json, sign_up, start_visit,
+  with_server,
 }
-import ./reading/samples { tablet }
+import ./reading/samples { phone, tablet }
+import ./reading/search { Search }
 
 // Runs a scene in which the library has begun a visit, whose path it's given.
 fn with_visit(scene: fn(TestClient, Str)) {
@@ -85,6 +87,16 @@ test "no sentence comes again after a crash, or after its visit is removed" with
   })
 }
 
+test "a reader who has seen every sentence is refused, and her deck doesn't start again" {
+  var deck = Deck(7)
+  for _ in 1..sentences.supply { _ = deck.deal() }
+  search = Search.start(tablet, :black_on_white) else panic("there's room")
+  var visit = Visit(Moment.epoch(), "tablet", search)
+  expect next_trial(edit deck, edit visit).id == 6
+  expect next_trial(edit deck, edit visit) fails error.Error { status: 409, .. }
+  expect visit.open_trial == 6
+}
+
 test "of two results and an interruption that race, just one takes effect" with scenarios {
   with_visit((elm, visit) => {
     (trial, _) = begin_trial(elm, visit)
@@ -139,5 +151,104 @@ test "she's told to set the very print that she read best" with scenarios {
 
     told = elm.get("{ada}/settings").json_at("devices.0.print")
     expect favorites == [told, told]
+  })
+}
+
+// The first two visits are Ada's, and the third is Bea's.
+type WhichVisit = Int where 0 <= it < 3
+
+type Action =
+  | begin(WhichVisit)
+  | finish(WhichVisit)
+  | interrupt(WhichVisit)
+  | finish_old_trial(WhichVisit)
+  | replace_visit(WhichVisit)
+  | edit_reader_and_device(WhichVisit)
+  | lose_power
+  | wait_a_day
+
+type Actions = List<Action> where it.size <= 16
+
+data ModelVisit {
+  reader: Text,
+  path: Text,
+  open_trial: Int? = none,
+  last_trial: Int = 0,
+  readings: Int = 0,
+}
+
+fn new_model_visit(library: TestClient, reader: Str) -> ModelVisit {
+  device = add_device(library, reader, tablet)
+  visit = ModelVisit { reader, path: start_visit(library, reader, device) }
+  expect library.delete("{reader}/devices/{device}").status() == 204
+  visit
+}
+
+test "in any order of events, each accepted result counts once and no sentence comes twice" (
+  actions: Actions,
+) with scenarios {
+  set_time_limit(2m)
+  with_server(() => {
+    elm = sign_up("elm")
+    (ada, bea) = (add_reader(elm), add_reader(elm, "Bea"))
+    var model = [ada, ada, bea].map(reader => new_model_visit(elm, reader))
+    var seen = Set<(Text, Text)>()
+
+    // Every visit has a reading and an open trial before the drawn actions begin.
+    var all_actions = List<Action>()
+    for at in 0..3 { all_actions += [:begin(at), :finish(at), :begin(at)] }
+    for action in all_actions + actions {
+      match action {
+        :begin(at) => {
+          edit visit = model[at]
+          shown = begin_trial(elm, visit.path).1
+          expect not seen.has((visit.reader, shown.text_at("sentence")))
+          seen.add((visit.reader, shown.text_at("sentence")))
+          visit.last_trial = visit.open_trial else visit.last_trial
+          visit.open_trial = shown.int_at("id")
+        }
+        :finish(at) | :interrupt(at) => {
+          edit visit = model[at]
+          trial = visit.open_trial else visit.last_trial
+          if action is :finish(_) {
+            reply = elm.post("{visit.path}/trials/{trial}/result", result_json(4_000))
+            expect reply.status() == if visit.open_trial is none { 409 } else { 200 }
+            if visit.open_trial is not none { visit.readings += 1 }
+          } else {
+            reply = elm.post("{visit.path}/trials/{trial}/interruption", "")
+            expect reply.status() == if visit.open_trial is none { 409 } else { 204 }
+          }
+
+          visit.last_trial = trial
+          visit.open_trial = none
+        }
+        :finish_old_trial(at) => {
+          path = "{model[at].path}/trials/{model[at].last_trial}/result"
+          expect elm.post(path, result_json(60_000, 9)).status() == 409
+        }
+        :replace_visit(at) => {
+          expect elm.delete(model[at].path).status() == 204
+          model[at] = ModelVisit {
+            ..new_model_visit(elm, model[at].reader),
+            last_trial: model[at].last_trial,
+          }
+        }
+        :edit_reader_and_device(at) => {
+          reader = model[at].reader
+          expect elm.put(reader, `{"name":"Cy"}`).status() == 200
+          device = add_device(elm, reader, tablet)
+          expect elm.put("{reader}/devices/{device}", device_json("phone", phone)).status() == 200
+        }
+        :lose_power => {
+          power_loss()
+          start([])
+        }
+        :wait_a_day => wait(day)
+      }
+
+      for visit in model {
+        expect elm.get(visit.path).int_at("trials_completed") == visit.readings
+      }
+    }
   })
 }
