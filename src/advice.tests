@@ -72,6 +72,12 @@ test "once she can't read any size, an older visit's settings aren't offered" wi
     compared = elm.get("{ada}/comparison")
     expect compared.json_at("size") == `{"trend":"unknown","percent":null}`
     expect compared.json_at("words_per_minute_change") == "null"
+
+    // A good visit after that one has nothing to be compared with either.
+    _ = read_to_end(elm, start_visit(elm, ada, device), 93)
+    recovered = elm.get("{ada}/comparison")
+    expect recovered.json_at("size") == `{"trend":"unknown","percent":null}`
+    expect recovered.json_at("words_per_minute_change") == "null"
   })
 }
 
@@ -100,6 +106,7 @@ test "her last two visits are compared, or any two that she names" with scenario
     }
 
     expect elm.get("{ada}/comparison?earlier={id_of(second)}&later={id_of(first)}").status() == 400
+    expect elm.get("{ada}/comparison?earlier={id_of(first)}&later={id_of(first)}").status() == 400
   })
 }
 

@@ -48,6 +48,19 @@ test "a reader who is renamed goes on through the same deck" with scenarios {
   })
 }
 
+test "readers don't all begin with the same sentence" with scenarios {
+  with_server(() => {
+    elm = sign_up("elm")
+    sentences_seen = ["Ada", "Bea", "Cy"].map(name => {
+      reader = add_reader(elm, name)
+      visit = start_visit(elm, reader, add_device(elm, reader, tablet))
+      begin_trial(elm, visit).1.text_at("sentence")
+    })
+
+    expect Set.of(sentences_seen).size > 1
+  })
+}
+
 test "removing a reader removes her records, and nobody else's" with scenarios {
   with_server(() => {
     elm = sign_up("elm")

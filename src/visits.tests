@@ -1,6 +1,6 @@
 import server/scenarios
 import ./helpers {
-  add_device, add_reader, device_json, sign_up, start_visit, visit_json, with_server,
+  add_device, add_reader, begin_trial, device_json, sign_up, start_visit, visit_json, with_server,
 }
 import ./reading/samples { phone, tablet }
 
@@ -40,5 +40,19 @@ test "a visit needs one of her own devices, with room for a sentence" with scena
 
     distant = add_device(elm, ada, Screen { ..phone, distance_mm: 10_000 })
     expect elm.post("{ada}/visits", visit_json(distant)).text_at("error") == "screen_too_small"
+  })
+}
+
+test "a visit is dated, and looks for her size in the colors that she asked for" with scenarios {
+  with_server(() => {
+    elm = sign_up("elm")
+    ada = add_reader(elm)
+    body = json.object().put("device_id", add_device(elm, ada, tablet))
+    made = elm.post("{ada}/visits", body.put("colors", "yellow_on_black").finish())
+    expect made.is_time_near("started_at", 0s)
+
+    (_, shown) = begin_trial(elm, "{ada}/visits/{made.text_at("id")}")
+    expect shown.text_at("print.colors") == "yellow_on_black"
+    expect shown.text_at("print.background_color") == "#000000"
   })
 }

@@ -7,6 +7,23 @@ test "a screen gets the chart's sizes that it has room for" {
   expect font_sizes(phone) == [9, 11, 14, 17, 21, 27, 34, 42, 53, 66]
 }
 
+test "the chart runs from 0.2 to 1.6 logMAR, in tenths" {
+  expect chart_sizes.size == 15
+  for step, size in chart_sizes {
+    exact = 1e6 * 2.0 * (5.0 / 60.0).to_radians() * 10.0.pow(F64(step + 2) / 10.0)
+    expect (F64(size) - exact).abs() <= 1.0
+  }
+}
+
+// At 100 pixels a character takes 55, so ten take 550. Nine lines of 120 pixels take 1,080.
+test "a look fits a screen that has just the room for it, and not one with a pixel less" {
+  look = Look { font_px: 100, spacing: :normal, colors: :black_on_white }
+  snug = Screen { ..tablet, width_px: 550, height_px: 1_080 }
+  expect look.fits(snug)
+  expect not look.fits(Screen { ..snug, width_px: 549 })
+  expect not look.fits(Screen { ..snug, height_px: 1_079 })
+}
+
 test "a coarse screen gets each size once, and a distant one gets none" {
   expect font_sizes(Screen { ..tablet, width_px: 100 })[..6] == [1, 2, 3, 4, 5, 6]
   expect font_sizes(Screen { ..phone, distance_mm: 10_000 }).is_empty()
