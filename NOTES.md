@@ -24,6 +24,8 @@
 ## Other rules
 - Her speed counts only the words that she read correctly, rounded down to whole words a minute. Her
   best speed is the second fastest of her accurate readings in the search for a size.
+- Spacings or schemes are compared by her two speeds in each, added up. Of two rivals that tie, the
+  one that was tried first wins.
 - A reading time is from 1 second to 10 minutes. If the timer slipped, interrupt the trial.
 - A sentence is sent once, and is used up even if its trial is interrupted or its visit is removed.
   So asking for a trial ignores `idempotency-key`, and discards the visit's open trial.

@@ -4,11 +4,16 @@
 //
 // What must never happen, and what stops it:
 // - A reader sees a sentence twice. `Deck.deal` never repeats, `State.rules` keeps her deck from
-//   going back, and package.stet lets only trials.stet turn a number into a sentence.
+//   going back, and the claims below let only a new trial turn a number into a sentence.
 // - She's told a size that's smaller than one she read fluently. The claim on `Search` refuses
-//   that, and those in screen.stet and advice.stet carry it to each device.
-// - An interrupted trial counts against her. `Visit` gives its search only the open trial's result.
+//   that, and those in print.stet and advice.stet carry it to each device.
+// - She's told to set print that she never saw. The claims in trials.stet tie the print that's sent
+//   to the look that's saved, and a test in look.tests pins what each look's names mean.
+// - An interrupted trial counts against her. The claims below let only a result add a reading.
+// - A reading is lost from its visit, or counted twice. `State.rules` refuses that, whichever route
+//   tries.
 // - A library reads another's records. access.stet's claims refuse that, whichever route tries.
+//   privacy.stet and the two-worlds tests see that a refusal or a list doesn't give them away.
 // - A library changes another's records. `State.rules` refuses that, whichever route tries.
 // - A library's records are kept after it leaves. `State.remove_member` won't compile until it
 //   lists every table.
