@@ -1,4 +1,4 @@
-import server/scenarios
+import server/scenarios { TestClient }
 import ./helpers {
   add_device, add_reader, begin_trial, device_json, read_to_end, result_json, sign_up, start_visit,
   with_server,
@@ -107,6 +107,31 @@ test "her last two visits are compared, or any two that she names" with scenario
 
     expect elm.get("{ada}/comparison?earlier={id_of(second)}&later={id_of(first)}").status() == 400
     expect elm.get("{ada}/comparison?earlier={id_of(first)}&later={id_of(first)}").status() == 400
+  })
+}
+
+// Completes a visit as a reader who slows down gradually in print under `needed_px`.
+fn read_with_need(library: TestClient, visit: Str, needed_px: Int) {
+  while library.get(visit).json_at("is_complete") == "false" {
+    (trial, shown) = begin_trial(library, visit)
+    font_px = min(shown.int_at("print.font_px"), needed_px)
+    _ = library.post("{trial}/result", result_json(3_000 * needed_px.pow(2) / font_px.pow(2)))
+  }
+}
+
+// Her sight doesn't change. The 93 pixels that she needs on the tablet are 112 on this phone, which
+// has room for only 70.
+test "a screen that's too small for her doesn't pass for better sight" with scenarios {
+  with_server(() => {
+    elm = sign_up("elm")
+    ada = add_reader(elm)
+    on_tablet = add_device(elm, ada, tablet)
+    on_phone = add_device(elm, ada, Screen { ..phone, distance_mm: 400 })
+    read_with_need(elm, start_visit(elm, ada, on_tablet), 93)
+    read_with_need(elm, start_visit(elm, ada, on_phone), 112)
+
+    expect elm.get("{ada}/comparison").json_at("size") == `{"trend":"unknown","percent":null}`
+    expect elm.get("{ada}/settings").json_at("visit.may_need_larger") == "true"
   })
 }
 
