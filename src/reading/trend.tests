@@ -1,3 +1,4 @@
+import ./fluency { ReadingMs }
 import ./samples { phone, tablet }
 
 test "one step of the chart is about the same, and two are a change" {
@@ -22,4 +23,43 @@ test "a trend begins at just 40%, in either direction" {
   expect change_between(1000, tablet, 1400, tablet).trend == :needs_larger
   expect change_between(1399, tablet, 1000, tablet).trend == :about_the_same
   expect change_between(1400, tablet, 1000, tablet).trend == :manages_smaller
+}
+
+// `need` is the font size under which she slows down, in millionths of its distance. It runs from
+// about 0.2 logMAR to beyond the top of the chart.
+type Need = Int where 5_000 <= it <= 160_000
+type Distance = Int where 250 <= it <= 1_000
+data Sitting { need: Need, is_on_phone: Bool, distance_mm: Distance }
+
+fn Sitting.screen(self) -> Screen {
+  Screen { ..if @is_on_phone { phone } else { tablet }, distance_mm: @distance_mm }
+}
+
+fn Sitting.size_of(self, font_px: Int) -> Int {
+  screen = @screen()
+  1_000_000 * font_px * screen.width_mm / (screen.width_px * screen.distance_mm)
+}
+
+// Whether the screen has room for print that's at least half as large again as she needs.
+fn Sitting.has_room_to_spare(self) -> Bool {
+  look.font_sizes(@screen()).any(font_px => @size_of(font_px) * 2 >= @need * 3)
+}
+
+fn Sitting.search(self) -> Search {
+  var search = Search.start(@screen(), :black_on_white) else panic("there's room")
+  while search.next is some(step) {
+    size = min(@size_of(step.look.font_px), @need)
+    search.record(ReadingMs(min(2_000 * @need.pow(2) / size.pow(2), 600_000)), 0)
+  }
+
+  search
+}
+
+test "on any two screens, a trend is true of her sight" (earlier: Sitting, later: Sitting) {
+  match size_change(earlier.search(), later.search()).trend {
+    :needs_larger => expect later.need > earlier.need
+    :manages_smaller => expect later.need < earlier.need
+    :about_the_same => expect later.need < 2 * earlier.need and earlier.need < 2 * later.need
+    :unknown => expect not (earlier.has_room_to_spare() and later.has_room_to_spare())
+  }
 }
