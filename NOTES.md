@@ -7,6 +7,10 @@
 - **What is "fluent"?** The spec doesn't say. Here it is at most one word missed in ten, at least 40
   words a minute, and at least 80% of her own best speed on that visit. A low-vision specialist
   should confirm those numbers.
+- **Should she get settings from a screen that's too small for her?** She does, with
+  `may_need_larger` set, and they replace an older visit's. A reader who needs 93 pixels on her
+  tablet, and is then tested on a phone, can be told 59, at which she reads half as fast. The
+  alternatives are to refuse, or to keep the older, larger settings.
 - **Should there be a margin?** The recommendation is the very print that she read, with nothing
   added for long reading or tired eyes.
 - **Who signs in?** A library has one account, which its helpers share, and anyone may open one.
@@ -41,7 +45,8 @@
   an older visit's may now be too small.
 - Visits are compared by how large the print looked. The trend is `needs_larger` or
   `manages_smaller` if one size is at least 40% larger than the other, and else `about_the_same`. It's
-  `unknown` if either visit found no size.
+  `unknown` if either visit found no size. It's also `unknown` if a visit has `may_need_larger`,
+  unless that visit's size is already at least 40% larger than the other's.
 - A library may have 10,000 readers, 30,000 devices and 30,000 visits, and a reader 50 devices. A
   name has up to 100 characters. Widths and distances are from 10 to 10,000 mm, and a screen's side
   from 100 to 20,000 pixels.

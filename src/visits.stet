@@ -36,6 +36,7 @@ pub data VisitResponse {
   trials_completed: Int,
   best_words_per_minute: Int?,
   recommended: LookResponse?,
+  may_need_larger: Bool,
 }
 
 pub VisitResponse is Json { writes_null = true }
@@ -63,6 +64,11 @@ pub fn describe(id: Str, visit: Visit) -> VisitResponse {
     }
   }
 
+  // She's warned just when she wasn't shown any print that's larger than she's told to use.
+  claim result.may_need_larger
+    == (result.recommended is some(told)
+      and not visit.search.readings.any(reading => reading.look.font_px > told.font_px))
+
   search = visit.search
   VisitResponse {
     id,
@@ -74,6 +80,7 @@ pub fn describe(id: Str, visit: Visit) -> VisitResponse {
     trials_completed: search.readings.size,
     best_words_per_minute: if search.best_speed > 0 { search.best_speed } else { none },
     recommended: search.recommended.map(look => describe_look(look, search.screen)),
+    may_need_larger: search.may_need_larger(),
   }
 }
 

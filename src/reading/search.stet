@@ -41,6 +41,13 @@ pub fn Search.start(screen: Screen, colors: Colors) -> Search? {
 // Whether the search for a size has ended, with or without finding one.
 pub fn Search.has_tested_size(self) -> Bool { @recommended is not none or @next is none }
 
+// Whether her size is the largest that the visit could show. She may then read better in still
+// larger print, so it's only the least that she needs.
+pub fn Search.may_need_larger(self) -> Bool {
+  look = @recommended else return false
+  @readings.all(reading => reading.look.font_px <= look.font_px)
+}
+
 // Whether she has read fluently in what `print` shows on `screen`: the same color codes, and a
 // font, line height and gaps that each looked no larger, and less than a pixel smaller.
 pub spec fn Search.was_fluent_in(self, print: Print, screen: Screen) -> Bool {

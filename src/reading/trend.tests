@@ -55,6 +55,23 @@ fn Sitting.search(self) -> Search {
   search
 }
 
+test "a size that's too small for her always comes with a warning" (sitting: Sitting) {
+  search = sitting.search()
+  told = search.recommended else return
+  if sitting.size_of(told.font_px) * 100 < sitting.need * 85 { expect search.may_need_larger() }
+  if sitting.has_room_to_spare() { expect not search.may_need_larger() }
+}
+
+// From 400 mm the tablet has room for a size of 46,500.
+test "a reader who outgrows her screen needs larger print, and after that it's unknown" {
+  searches = [20_000, 50_000, 90_000].map(
+    need => Sitting { need, is_on_phone: false, distance_mm: 400 }.search()
+  )
+  expect size_change(searches[0], searches[1]).trend == :needs_larger
+  expect size_change(searches[1], searches[0]).trend == :manages_smaller
+  expect size_change(searches[1], searches[2]) == SizeChange { trend: :unknown, percent: none }
+}
+
 test "on any two screens, a trend is true of her sight" (earlier: Sitting, later: Sitting) {
   match size_change(earlier.search(), later.search()).trend {
     :needs_larger => expect later.need > earlier.need
