@@ -81,6 +81,20 @@ test "once she can't read any size, an older visit's settings aren't offered" wi
   })
 }
 
+test "a reader who was fluent only once isn't told that she never was" with scenarios {
+  with_server(() => {
+    elm = sign_up("elm")
+    ada = add_reader(elm)
+    visit = start_visit(elm, ada, add_device(elm, ada, tablet))
+    for missed_words in [0, 2, 2] {
+      _ = elm.post("{begin_trial(elm, visit).0}/result", result_json(4_000, missed_words))
+    }
+
+    expect elm.get("{ada}/settings").text_at("message")
+      == "She wasn't fluent twice at any one size on that visit."
+  })
+}
+
 test "her last two visits are compared, or any two that she names" with scenarios {
   with_server(() => {
     elm = sign_up("elm")

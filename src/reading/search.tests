@@ -50,6 +50,20 @@ test "a reader who is slow in very large print still gets her size" {
   expect search.recommended?.font_px == 24
 }
 
+// She's fluent once at 37 and once at 30, and then stumbles twice at each.
+test "a reader who starts slowly and stumbles on the way up is tried in larger print" {
+  search = run((look, at) => {
+    if at < 4 {
+      (5_500, 0)
+    } else {
+      (slows_below(30, look).0, if 8 <= at < 12 { 2 } else { 0 })
+    }
+  })
+
+  expect search.sizes_tried()[..12] == [93, 93, 93, 59, 37, 24, 24, 30, 30, 30, 37, 37]
+  expect search.recommended?.font_px == 47
+}
+
 test "a reader who can't read the largest print is asked only twice, and gets no size" {
   search = run((_, _) => (20_000, 8))
   expect search.sizes_tried() == [93, 93] and search.recommended is none
