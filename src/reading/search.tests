@@ -185,6 +185,21 @@ fn erratic_reading(seed: Int, look: Look, at: Int) -> (ReadingMs, MissedWords) {
   (usual_ms * (slowdown + moment.below(30)) / 100, if moment.below(5) == 0 { 1 } else { 0 })
 }
 
+test "she leaves with no size only once there's nothing left to try" (seed: u32) {
+  for reader in Int(seed) * 20..Int(seed) * 20 + 20 {
+    search = run((look, at) => erratic_reading(reader, look, at))
+    fluent = search.readings.filter(it => it.is_fluent(search.best_speed))
+    if search.recommended is not none or fluent.is_empty() { continue }
+
+    smallest = search.sizes_tried().min() else panic("she has read")
+    for size in font_sizes(tablet).filter(size => size >= smallest) {
+      times_fluent = fluent.count(it => it.look.font_px == size)
+      times_tried = search.sizes_tried().count(tried => tried == size)
+      expect times_fluent < 2 and times_tried - times_fluent >= 2
+    }
+  }
+}
+
 // The short tablet has no room for some spacings, and the distant phone has only two sizes.
 test "the search shows and recommends just what a plain model does" (seed: u32, colors: Colors) {
   screens = [

@@ -14,9 +14,18 @@ const opening_readings = 3
 // One bad reading may be a cough or a hard word.
 const failures_to_leave_size = 2
 
+// Whether she has never been fluent, or else has failed twice at `from` and at every larger size.
+spec fn may_give_up(sizes: [FontSize], from: Look, readings: [Reading], best: Speed) -> Bool {
+  not readings.any(it => it.is_fluent(best)) or every font_px in sizes {
+    font_px < from.font_px
+      or readings.count(it => it.look == Look { ..from, font_px } and not it.is_fluent(best)) >= 2
+  }
+}
+
 // What follows a reading of `look` on the way down. `sizes` go from the smallest up.
 pub fn descend(sizes: [FontSize], look: Look, readings: [Reading], best: Speed) -> Move {
   claim if result is :found(found) { is_confirmed(found, readings, best) }
+  claim if result is :nothing_fluent { may_give_up(sizes, look, readings, best) }
 
   here = readings.filter(reading => reading.look == look)
   failures = here.count(reading => not reading.keeps_pace(best))
@@ -31,6 +40,7 @@ pub fn descend(sizes: [FontSize], look: Look, readings: [Reading], best: Speed) 
 // What follows a reading of `from` on the way up.
 pub fn climb(sizes: [FontSize], from: Look, readings: [Reading], best: Speed) -> Move {
   claim if result is :found(found) { is_confirmed(found, readings, best) }
+  claim if result is :nothing_fluent { may_give_up(sizes, from, readings, best) }
 
   for font_px in sizes {
     if font_px < from.font_px { continue }
