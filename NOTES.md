@@ -41,8 +41,8 @@
   remove the visit. Settings use each device's measurements as they are now.
 - Visits and trials don't expire, and a reader may have several visits under way.
 - Settings come from the most recently begun visit in which the search for a size has ended, even if
-  she stopped before the comparisons. If she wasn't fluent at any size on it, she gets none, since
-  an older visit's may now be too small.
+  she stopped before the comparisons. If she wasn't fluent twice at any one size on it, she gets
+  none, since an older visit's may now be too small.
 - Visits are compared by how large the print looked. The trend is `needs_larger` or
   `manages_smaller` if one size is at least 40% larger than the other, and else `about_the_same`. It's
   `unknown` if either visit found no size. It's also `unknown` if a visit has `may_need_larger`,

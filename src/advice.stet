@@ -65,7 +65,10 @@ fn her_settings(state: State, viewer: Viewer, reader_id: Str, wanted: Text?) -> 
 
   // An older visit's settings would be too small for someone whose sight has faded since.
   if visit.search.recommended is none {
-    fail error.conflict("She wasn't fluent at any size on that visit.", code: "no_fluent_size")
+    fail error.conflict(
+      "She wasn't fluent twice at any one size on that visit.",
+      code: "no_fluent_size",
+    )
   }
 
   SettingsResponse {

@@ -42,7 +42,7 @@ fn Model.find_size(
     at = max(at - 2, 0)
   }
 
-  while @readings.any(it => looks[at..].has(it.look) and @is_fluent(it)) {
+  while at < looks.size and @readings.any(it => @is_fluent(it)) {
     here = @readings.filter(it => it.look == looks[at])
     if here.count(it => @is_fluent(it)) >= 2 { return looks[at] }
     if here.count(it => not @is_fluent(it)) >= 2 { at += 1 } else { @show_size(looks[at], read) }

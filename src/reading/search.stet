@@ -14,8 +14,8 @@ pub Stage is Json
 pub data Step { stage: Stage, look: Look }
 
 // `next` is none once the search is over. `recommended` is none until her size has been found, and
-// stays none if she wasn't fluent at any. Each comparison may then improve on it. `best_speed`
-// comes from the readings of size alone, so the comparisons are all held to one standard.
+// stays none if she wasn't fluent twice at any. Each comparison may then improve on it.
+// `best_speed` comes from the readings of size alone, so the comparisons are held to one standard.
 pub type Search {
   pub readonly screen: Screen,
   pub readonly next: Step?,

@@ -42,12 +42,11 @@ pub fn climb(sizes: [FontSize], from: Look, readings: [Reading], best: Speed) ->
   claim if result is :found(found) { is_confirmed(found, readings, best) }
   claim if result is :nothing_fluent { may_give_up(sizes, from, readings, best) }
 
+  // She has never been fluent, so more sentences would only tire her.
+  if not readings.any(it => it.is_fluent(best)) { return :nothing_fluent }
+
   for font_px in sizes {
     if font_px < from.font_px { continue }
-
-    // She was never fluent at this size or above, so more sentences would only tire her.
-    if not readings.any(it => it.look.font_px >= font_px and it.is_fluent(best)) { break }
-
     look = Look { ..from, font_px }
     if is_confirmed(look, readings, best) { return :found(look) }
     failures = readings.count(it => it.look == look and not it.is_fluent(best))
