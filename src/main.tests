@@ -102,3 +102,14 @@ test "an old session needs the password to delete the account" with scenarios {
     expect elm.call("DELETE", "/me", `{"password":"elm password"}`).status() == 204
   })
 }
+
+test "a new session can't delete the account with a wrong password, or with none" with scenarios {
+  body = each(`{"password":"not the password"}`, "\{}", "")
+  with_server(() => {
+    elm = sign_up("elm")
+    _ = add_reader(elm)
+    expect elm.call("DELETE", "/me", body).status() == 403
+    expect elm.get("/readers").int_at("readers.size") == 1
+    expect elm.call("DELETE", "/me", `{"password":"elm password"}`).status() == 204
+  })
+}
