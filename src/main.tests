@@ -1,4 +1,5 @@
 // Tests of the whole server. The first three find each route by themselves.
+import json
 import server/access_test { Customer }
 import server/request_search
 import server/scenarios { TestClient, anonymous, day, send_unlogged, wait }
@@ -10,6 +11,9 @@ import ./helpers {
 import ./reading/samples { tablet }
 
 fn set_up_library(name: Str) -> Customer {
+  // The tests can't guess a password, so this shows them how an account is closed.
+  _ = sign_up(name).call("DELETE", "/me", json.object().put("password", "{name} password").finish())
+
   (library, spare) = (sign_up(name), log_in(name))
   reader = add_reader(library, name)
   device = add_device(library, reader, tablet, name)
