@@ -2,7 +2,7 @@
 import json
 import server/access_test { Customer }
 import server/request_search
-import server/scenarios { TestClient, anonymous, day, send_unlogged, wait }
+import server/scenarios { TestClient, anonymous, day, send_unlogged, stored_rows, wait }
 import server/two_worlds
 import ./helpers {
   add_device, add_reader, begin_trial, log_in, read_to_end, result_json, sign_up, start_visit,
@@ -115,5 +115,20 @@ test "a new session can't delete the account with a wrong password, or with none
     expect elm.call("DELETE", "/me", body).status() == 403
     expect elm.get("/readers").int_at("readers.size") == 1
     expect elm.call("DELETE", "/me", `{"password":"elm password"}`).status() == 204
+  })
+}
+
+test "closing an account erases its records, and nobody else's" with scenarios {
+  with_server(() => {
+    (elm, oak) = (sign_up("elm"), sign_up("oak"))
+    visits = [elm, oak].map(library => {
+      reader = add_reader(library)
+      start_visit(library, reader, add_device(library, reader, tablet))
+    })
+
+    expect elm.call("DELETE", "/me", `{"password":"elm password"}`).status() == 204
+    wait(1m)
+    for name in ["readers", "devices", "visits"] { expect stored_rows(name).size == 1 }
+    expect oak.get(visits[1]).status() == 200
   })
 }
