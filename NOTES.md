@@ -11,10 +11,21 @@
   `may_need_larger` set, and they replace an older visit's. A reader who needs 93 pixels on her
   tablet, and is then tested on a phone, can be told 59, at which she reads half as fast. The
   alternatives are to refuse, or to keep the older, larger settings.
+- **Should a bad start end the visit?** Missing two words in two of her first three sentences ends it
+  with no size, and withdraws her older settings until it's removed or she's tested again. Nerves
+  can do that, and so can tunnel vision, for which the largest print is the hardest. The alternative
+  is to try smaller print before giving up.
+- **Should the comparisons be able to overturn her size?** They can't, since she may only be tired.
+  She keeps it even if she then fails all 14 sentences at that size.
 - **Should there be a margin?** The recommendation is the very print that she read, with nothing
   added for long reading or tired eyes.
 - **Who signs in?** A library has one account, which its helpers share, and anyone may open one.
-  Readers have no login. A person who is registered twice counts as two readers.
+  Readers have no login. A person who is registered twice counts as two readers. The password can't
+  be changed or reset, so a helper who leaves keeps her access, and a library that forgets it loses
+  its records.
+- **What should follow a restore from a backup?** Decks go back with the rest of the data, so a
+  reader is dealt again the sentences that she has seen since. The alternative is a step that moves
+  every deck forward after a restore.
 
 ## What must always hold
 1. I never see the same test sentence twice, on this visit or a later one.
@@ -50,4 +61,5 @@
 - A library may have 10,000 readers, 30,000 devices and 30,000 visits, and a reader 50 devices. A
   name has up to 100 characters. Widths and distances are from 10 to 10,000 mm, and a screen's side
   from 100 to 20,000 pixels.
+- A login lasts 30 days. A library has at most 20, and one more ends the least recently used.
 - What's deleted can stay in the server's files, and in replies kept for retries, for about a day.

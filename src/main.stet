@@ -10,7 +10,7 @@
 // - She's told to set print that she never saw. The claims in trials.stet tie the print that's sent
 //   to the look that's saved, and a test in look.tests pins what each look's names mean.
 // - A screen that's too small for her passes for a change in her sight. The claims in trend.stet
-//   refuse a trend that larger print could have changed, and one in visits.stet warns her.
+//   refuse a trend that hangs on the largest size shown, and one in visits.stet warns her of it.
 // - An interrupted trial counts against her. The claims below let only a result add a reading.
 // - A reading is lost from its visit, or counted twice. `State.rules` refuses that, whichever route
 //   tries.
