@@ -11,8 +11,8 @@
   `may_need_larger` set, and they replace an older visit's. A reader who needs 93 pixels on her
   tablet, and is then tested on a phone, can be told 59, at which she reads half as fast. The
   alternatives are to refuse, or to keep the older, larger settings.
-- **Should a bad start end the visit?** Missing two words in two of her first three sentences ends it
-  with no size, and withdraws her older settings until it's removed or she's tested again. Nerves
+- **Should a bad start end the visit?** Missing two words in two of her first three sentences ends
+  it with no size, and withdraws her older settings until it's removed or she's tested again. Nerves
   can do that, and so can tunnel vision, for which the largest print is the hardest. The alternative
   is to try smaller print before giving up.
 - **Should the comparisons be able to overturn her size?** They can't, since she may only be tired.
@@ -55,9 +55,9 @@
   she stopped before the comparisons. If she wasn't fluent twice at any one size on it, she gets
   none, since an older visit's may now be too small.
 - Visits are compared by how large the print looked. The trend is `needs_larger` or
-  `manages_smaller` if one size is at least 40% larger than the other, and else `about_the_same`. It's
-  `unknown` if either visit found no size. It's also `unknown` if a visit has `may_need_larger`,
-  unless that visit's size is already at least 40% larger than the other's.
+  `manages_smaller` if one size is at least 40% larger than the other, and else `about_the_same`.
+  It's `unknown` if either visit found no size. It's also `unknown` if a visit has
+  `may_need_larger`, unless that visit's size is already at least 40% larger than the other's.
 - A library may have 10,000 readers, 30,000 devices and 30,000 visits, and a reader 50 devices. A
   name has up to 100 characters. Widths and distances are from 10 to 10,000 mm, and a screen's side
   from 100 to 20,000 pixels.
