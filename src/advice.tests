@@ -1,7 +1,7 @@
-import server/scenarios { TestClient }
+import server/scenarios { Reply, TestClient }
 import ./helpers {
-  add_device, add_reader, begin_trial, device_json, read_to_end, result_json, sign_up, start_visit,
-  with_server,
+  add_device, add_reader, badly, begin_trial, device_json, read_by_size, read_to_end, result_json,
+  sign_up, slowly, start_visit, well, with_server,
 }
 import ./reading/samples { phone, tablet }
 import ./reading/screen { Screen }
@@ -146,6 +146,66 @@ test "a screen that's too small for her doesn't pass for better sight" with scen
 
     expect elm.get("{ada}/comparison").json_at("size") == `{"trend":"unknown","percent":null}`
     expect elm.get("{ada}/settings").json_at("visit.may_need_larger") == "true"
+  })
+}
+
+// A reader who has been told 93 pixels on `tablet_visit`. Her phone has room for only 64, which
+// look like 75 on the tablet.
+data Told93 { path: Text, tablet_id: Text, phone_id: Text, tablet_visit: Text }
+
+fn with_reader_told_93(scene: fn(TestClient, Told93)) {
+  with_server(() => {
+    elm = sign_up("elm")
+    path = add_reader(elm)
+    tablet_id = add_device(elm, path, tablet)
+    phone_id = add_device(elm, path, Screen { ..phone, width_mm: 68 }, "phone")
+    tablet_visit = start_visit(elm, path, tablet_id)
+    _ = read_to_end(elm, tablet_visit, 93)
+    scene(elm, Told93 { path, tablet_id, phone_id, tablet_visit })
+  })
+}
+
+fn expect_settings(settings: Reply, visit: Str, tablet_px: Int, phone_px: Int) {
+  expect settings.text_at("visit.id") == id_of(visit)
+  expect settings.int_at("devices.0.print.font_px") == tablet_px
+  expect settings.int_at("devices.1.print.font_px") == phone_px
+}
+
+test "a screen that's too small for her neither shrinks her settings nor withdraws them"
+    with scenarios {
+  with_reader_told_93((elm, ada) => {
+    second = start_visit(elm, ada.path, ada.phone_id)
+    _ = read_by_size(elm, second, (font_px, _) => if font_px == 64 { slowly } else { badly })
+    expect elm.get(second).int_at("recommended.font_px") == 64
+    expect elm.get(second).json_at("may_need_larger") == "true"
+    expect_settings(elm.get("{ada.path}/settings"), ada.tablet_visit, 93, 81)
+    expect_settings(elm.get("{ada.path}/settings?visit_id={id_of(second)}"), second, 75, 64)
+    expect elm.get("{ada.path}/comparison").text_at("size.trend") == "unknown"
+
+    third = start_visit(elm, ada.path, ada.phone_id)
+    _ = read_by_size(elm, third, (_, _) => badly)
+    expect elm.get(third).json_at("recommended") == "null"
+    expect_settings(elm.get("{ada.path}/settings"), ada.tablet_visit, 93, 81)
+    expect elm.get("{ada.path}/comparison").text_at("later.id") == id_of(third)
+
+    // The third visit had room for the second's size, so it takes over from that one.
+    expect elm.delete(ada.tablet_visit).status() == 204
+    expect elm.get("{ada.path}/settings").text_at("error") == "no_fluent_size"
+  })
+}
+
+test "a small screen takes over if she's fluent below its largest print" with scenarios {
+  with_reader_told_93((elm, bea) => {
+    visit = start_visit(elm, bea.path, bea.phone_id)
+    _ = read_by_size(elm, visit, (font_px, _) => if font_px >= 32 { well } else { slowly })
+    expect_settings(elm.get("{bea.path}/settings"), visit, 38, 32)
+  })
+}
+
+test "a visit that showed just her size takes over, even if it found none" with scenarios {
+  with_reader_told_93((elm, cy) => {
+    _ = read_by_size(elm, start_visit(elm, cy.path, cy.tablet_id), (_, _) => badly)
+    expect elm.get("{cy.path}/settings").text_at("error") == "no_fluent_size"
   })
 }
 

@@ -63,3 +63,25 @@ pub fn read_to_end(
     if reply.json_at("is_complete") == "true" { return seen }
   }
 }
+
+// A reading time and a count of missed words.
+pub type Outcome = (Int, Int)
+
+pub const well: Outcome = (4_000, 0)
+pub const slowly: Outcome = (8_000, 0)
+pub const badly: Outcome = (14_000, 3)
+
+// Completes a visit. `read` is given a font size and the number of readings so far. Returns the
+// sizes that she was shown before the comparisons.
+pub fn read_by_size(library: TestClient, visit: Str, read: fn(Int, Int) -> Outcome) -> List<Int> {
+  var sizes = List<Int>(), done = 0
+  loop {
+    (trial, shown) = begin_trial(library, visit)
+    font_px = shown.int_at("print.font_px")
+    if shown.text_at("stage").starts_with("size_") { sizes.push(font_px) }
+    (reading_ms, missed_words) = read(font_px, done)
+    reply = library.post("{trial}/result", result_json(reading_ms, missed_words))
+    if reply.json_at("is_complete") == "true" { return sizes }
+    done += 1
+  }
+}
