@@ -50,13 +50,11 @@ fn her_settings(state: State, viewer: Viewer, reader_id: Str, wanted: Text?) -> 
     }
   }
 
-  // It's the visit that she asked for, or else no later one has tested her size.
+  // It's the visit that she asked for, or else the earliest that still stands.
   claim if succeeds and wanted is some(id) { result.visit.id == id }
   claim if succeeds and wanted is none {
-    every id: Text {
-      if saved_visit(state, viewer, reader_id, id) is some(other) {
-        id <= result.visit.id or not other.search.has_tested_size()
-      }
+    still_stands(state, viewer, reader_id, result.visit.id) and every id: Text {
+      if still_stands(state, viewer, reader_id, id) { result.visit.id <= id }
     }
   }
 
@@ -75,6 +73,17 @@ fn her_settings(state: State, viewer: Viewer, reader_id: Str, wanted: Text?) -> 
     visit: visits.describe(id, visit),
     devices: settings_for(visit.search, devices),
   }
+}
+
+// Whether a visit has tested her size, and no later one says anything against it.
+spec fn still_stands(state: State, viewer: Viewer, reader_id: Str, id: Str) -> Bool {
+  saved_visit(state, viewer, reader_id, id) is some(visit)
+    and visit.search.has_tested_size()
+    and every later_id: Text {
+      if saved_visit(state, viewer, reader_id, later_id) is some(later) and id < later_id {
+        not later.search.has_tested_size() or later.search.leaves_standing(visit.search)
+      }
+    }
 }
 
 fn settings_for(search: Search, devices: [(Text, Device)]) -> List<DeviceSettings> {

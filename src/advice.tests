@@ -4,7 +4,7 @@ import ./helpers {
   sign_up, slowly, start_visit, well, with_server,
 }
 import ./reading/samples { phone, tablet }
-import ./reading/screen { Screen }
+import ./reading/screen { convert, Screen }
 
 fn id_of(path: Str) -> Str { path.cut_last('/').1 else panic("that isn't a path") }
 
@@ -206,6 +206,59 @@ test "a visit that showed just her size takes over, even if it found none" with 
   with_reader_told_93((elm, cy) => {
     _ = read_by_size(elm, start_visit(elm, cy.path, cy.tablet_id), (_, _) => badly)
     expect elm.get("{cy.path}/settings").text_at("error") == "no_fluent_size"
+  })
+}
+
+// The others have less room than the tablet, and the last has sizes that look just like some of
+// its.
+const screens = [
+  tablet,
+  Screen { ..phone, width_mm: 68 },
+  Screen { ..phone, distance_mm: 600 },
+  Screen { ..tablet, distance_mm: 800 },
+]
+
+type WhichScreen = Int where 0 <= it < 4
+
+// She needs print that looks like `needed_px` on the tablet. In smaller print she's slow, or else
+// misses words. She may leave before her size has been tested.
+data Sitting { on: WhichScreen, needed_px: u8, misses_words: Bool, leaves: Bool }
+
+test "a visit takes over her settings, unless it had no room for her size and found no smaller one" (
+  sittings: [Sitting; 6],
+) with scenarios {
+  set_time_limit(2m)
+  with_server(() => {
+    elm = sign_up("elm")
+    ada = add_reader(elm)
+    devices = screens.map(screen => add_device(elm, ada, screen))
+    for sitting in sittings {
+      before = elm.get("{ada}/settings")
+      visit = start_visit(elm, ada, devices[sitting.on])
+      if sitting.leaves {
+        _ = elm.post("{begin_trial(elm, visit).0}/result", result_json(4_000))
+        expect elm.get("{ada}/settings").body == before.body
+        continue
+      }
+
+      needed_px = convert(sitting.needed_px % 128, tablet, screens[sitting.on])
+      shown = read_by_size(elm, visit, (font_px, _) => {
+        if font_px >= needed_px { well } else if sitting.misses_words { badly } else { slowly }
+      })
+
+      found = elm.get(visit)
+      has_size = found.json_at("recommended") != "null"
+      has_no_room =
+        before.status() == 200 and shown[0] < before.int_at("devices.{sitting.on}.print.font_px")
+      after = elm.get("{ada}/settings")
+      if has_no_room and not (has_size and found.int_at("recommended.font_px") < shown[0]) {
+        expect after.body == before.body
+      } else if has_size {
+        expect after.text_at("visit.id") == id_of(visit)
+      } else {
+        expect after.text_at("error") == "no_fluent_size"
+      }
+    }
   })
 }
 

@@ -5,7 +5,7 @@ import ./comparison
 import ./fluency { is_confirmed, MissedWords, Reading, ReadingMs, Speed }
 import ./look { Colors, font_sizes, Look }
 import ./print { Print, print_for }
-import ./screen { Screen }
+import ./screen { looks_as_large, Screen }
 import ./staircase
 
 pub type Stage = size_down | size_up | spacing | colors
@@ -46,6 +46,15 @@ pub fn Search.has_tested_size(self) -> Bool { @recommended is not none or @next 
 pub fn Search.may_need_larger(self) -> Bool {
   look = @recommended else return false
   @readings.all(reading => reading.look.font_px <= look.font_px)
+}
+
+// Whether this visit says nothing against the size that `earlier` found. All of its print looked
+// smaller than that, and it didn't find her fluent in any below its largest.
+pub spec fn Search.leaves_standing(self, earlier: Search) -> Bool {
+  earlier.recommended is some(size) and every shown in @readings {
+    not looks_as_large(shown.look.font_px, @screen, size.font_px, earlier.screen)
+      and not (@recommended is some(found) and found.font_px < shown.look.font_px)
+  }
 }
 
 // Whether she has read fluently in what `print` shows on `screen`: the same color codes, and a
