@@ -7,10 +7,6 @@
 - **What is "fluent"?** The spec doesn't say. Here it is at most one word missed in ten, at least 40
   words a minute, and at least 80% of her own best speed on that visit. A low-vision specialist
   should confirm those numbers.
-- **Should she get settings from a screen that's too small for her?** She does, with
-  `may_need_larger` set, and they replace an older visit's. A reader who needs 93 pixels on her
-  tablet, and is then tested on a phone, can be told 59, at which she reads half as fast. The
-  alternatives are to refuse, or to keep the older, larger settings.
 - **Should a bad start end the visit?** Missing two words in two of her first three sentences ends
   it with no size, and withdraws her older settings until it's removed or she's tested again. Nerves
   can do that, and so can tunnel vision, for which the largest print is the hardest. The alternative
@@ -35,6 +31,9 @@
 4. A trial that was interrupted doesn't count against me.
 5. Only my library can see or change my records.
 6. A reading that the service has accepted isn't lost, or counted twice.
+7. A visit on a screen with no room for my size never shrinks or withdraws my settings, unless it
+   shows that I'm fluent in print smaller than its largest.
+8. My settings are always print that I read fluently, on the visit that they name.
 
 ## Other rules
 - Her speed counts only the words that she read correctly, rounded down to whole words a minute. Her
@@ -51,9 +50,9 @@
 - A visit keeps its screen and distance as they were when it began. If they were measured wrongly,
   remove the visit. Settings use each device's measurements as they are now.
 - Visits and trials don't expire, and a reader may have several visits under way.
-- Settings come from the most recently begun visit in which the search for a size has ended, even if
-  she stopped before the comparisons. If she wasn't fluent twice at any one size on it, she gets
-  none, since an older visit's may now be too small.
+- A visit has tested her size once the search for one has ended, even if she stopped before the
+  comparisons. If the source of her settings found no size, she gets none, since an older visit's
+  may now be too small.
 - Visits are compared by how large the print looked. The trend is `needs_larger` or
   `manages_smaller` if one size is at least 40% larger than the other, and else `about_the_same`.
   It's `unknown` if either visit found no size. It's also `unknown` if a visit has

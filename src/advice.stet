@@ -5,7 +5,7 @@ import server/http { Request, SignedIn }
 import server/verbs { Verbs }
 import ./access { saved_device, saved_visit, Viewer }
 import ./reading/print { Print }
-import ./reading/search { Search }
+import ./reading/search { leaves_standing_is_transitive, Search }
 import ./reading/trend { SizeChange }
 import ./reading/visit { Visit }
 import ./state { database, Device, State }
@@ -59,7 +59,11 @@ fn her_settings(state: State, viewer: Viewer, reader_id: Str, wanted: Text?) -> 
   }
 
   devices = access.devices(state, viewer, reader_id)
-  (id, visit) = tested_visit(state, viewer, reader_id, wanted)
+  (id, visit) = if wanted is none {
+    source_of_settings(state, viewer, reader_id)
+  } else {
+    tested_visit(state, viewer, reader_id, wanted)
+  }
 
   // An older visit's settings would be too small for someone whose sight has faded since.
   if visit.search.recommended is none {
@@ -84,6 +88,62 @@ spec fn still_stands(state: State, viewer: Viewer, reader_id: Str, id: Str) -> B
         not later.search.has_tested_size() or later.search.leaves_standing(visit.search)
       }
     }
+}
+
+// Ids are in the order that visits began, so this goes from her first visit to her last.
+fn source_of_settings(state: State, viewer: Viewer, reader_id: Str) -> (Text, Visit) {
+  claim if succeeds {
+    saved_visit(state, viewer, reader_id, result.0) == result.1
+      and still_stands(state, viewer, reader_id, result.0)
+      and every id: Text {
+        if still_stands(state, viewer, reader_id, id) { result.0 <= id }
+      }
+  }
+
+  var source: (Text, Visit)? = none
+  for row in state.visits.all().under((viewer.library(), reader_id)) {
+    invariant if source is some((id, visit)) {
+      saved_visit(state, viewer, reader_id, id) == visit
+        and visit.search.has_tested_size()
+        and not _rest.rows_left().has((viewer.library(), reader_id, id))
+    }
+
+    // The visits that have been seen all began before those that are left.
+    invariant every id: Text, next_id: Text {
+      if saved_visit(state, viewer, reader_id, id) is not none
+          and not _rest.rows_left().has((viewer.library(), reader_id, id))
+          and _rest.rows_left().has((viewer.library(), reader_id, next_id)) {
+        id < next_id
+      }
+    }
+
+    // Those after the source leave it standing, and none of those before it still stands.
+    invariant every id: Text {
+      if saved_visit(state, viewer, reader_id, id) is some(seen)
+          and not _rest.rows_left().has((viewer.library(), reader_id, id))
+          and seen.search.has_tested_size() {
+        source is some((source_id, standing))
+          and (id <= source_id or seen.search.leaves_standing(standing.search))
+          and (source_id <= id or not still_stands(state, viewer, reader_id, id))
+      }
+    }
+
+    id = row.key().2
+    visit = access.visit(state, viewer, reader_id, id)
+    if not visit.search.has_tested_size() { continue }
+    if source is some((_, earlier)) {
+      if not visit.search.takes_over_from(earlier.search) { continue }
+      prove every between: Search {
+        not (between.leaves_standing(earlier.search) and visit.search.leaves_standing(between))
+      } by {
+        leaves_standing_is_transitive(earlier.search, between, visit.search)
+      }
+    }
+
+    source = (id, visit)
+  }
+
+  source else fail not_tested()
 }
 
 fn settings_for(search: Search, devices: [(Text, Device)]) -> List<DeviceSettings> {
@@ -169,7 +229,11 @@ fn tested_visit(
     }
   }
 
-  fail error.conflict("That needs a visit on which her size was tested.", code: "size_not_tested")
+  fail not_tested()
+}
+
+fn not_tested() -> error.Error {
+  error.conflict("That needs a visit on which her size was tested.", code: "size_not_tested")
 }
 
 spec fn is_before(id: Str, limit: Str?) -> Bool {

@@ -142,10 +142,12 @@ test "a screen that's too small for her doesn't pass for better sight" with scen
     on_tablet = add_device(elm, ada, tablet)
     on_phone = add_device(elm, ada, Screen { ..phone, distance_mm: 400 })
     read_with_need(elm, start_visit(elm, ada, on_tablet), 93)
-    read_with_need(elm, start_visit(elm, ada, on_phone), 112)
+    later = start_visit(elm, ada, on_phone)
+    read_with_need(elm, later, 112)
 
     expect elm.get("{ada}/comparison").json_at("size") == `{"trend":"unknown","percent":null}`
     expect elm.get("{ada}/settings").json_at("visit.may_need_larger") == "true"
+    expect elm.get(later).json_at("may_need_larger") == "true"
   })
 }
 

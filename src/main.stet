@@ -11,6 +11,8 @@
 //   to the look that's saved, and a test in look.tests pins what each look's names mean.
 // - A screen that's too small for her passes for a change in her sight. The claims in trend.stet
 //   refuse a trend that hangs on the largest size shown, and one in visits.stet warns her of it.
+// - A screen that's too small for her shrinks or withdraws her settings. The claims in advice.stet
+//   take them from the earliest visit that no later one says anything against.
 // - An interrupted trial counts against her. The claims below let only a result add a reading.
 // - A reading is lost from its visit, or counted twice. `State.rules` refuses that, whichever route
 //   tries.

@@ -28,6 +28,34 @@ pub spec fn looks_as_large(pixels: Int, screen: Screen, other_pixels: Int, other
     >= other_pixels * other.width_mm * screen.width_px * screen.distance_mm
 }
 
+pub proof fn smaller_is_transitive(
+  a: Int,
+  a_on: Screen,
+  b: Int,
+  b_on: Screen,
+  c: Int,
+  c_on: Screen,
+) {
+  claim if not looks_as_large(a, a_on, b, b_on) and not looks_as_large(b, b_on, c, c_on) {
+    not looks_as_large(a, a_on, c, c_on)
+  }
+
+  less_is_transitive(
+    a * a_on.width_mm,
+    a_on.width_px * a_on.distance_mm,
+    b * b_on.width_mm,
+    b_on.width_px * b_on.distance_mm,
+    c * c_on.width_mm,
+    c_on.width_px * c_on.distance_mm,
+  )
+}
+
+// The same, of any three fractions.
+proof fn less_is_transitive(a: Int, a_over: Int, b: Int, b_over: Int, c: Int, c_over: Int) {
+  require a_over > 0, b_over > 0, c_over > 0
+  claim if a * b_over < b * a_over and b * c_over < c * b_over { a * c_over < c * a_over }
+}
+
 // The fewest whole pixels on `to` that look as large as `pixels` do on `from`.
 pub fn convert(pixels: Pixels, from: Screen, to: Screen) -> Int {
   claim never panics

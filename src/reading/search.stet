@@ -5,7 +5,7 @@ import ./comparison
 import ./fluency { is_confirmed, MissedWords, Reading, ReadingMs, Speed }
 import ./look { Colors, font_sizes, Look }
 import ./print { Print, print_for }
-import ./screen { looks_as_large, Screen }
+import ./screen { convert, looks_as_large, Screen, smaller_is_transitive }
 import ./staircase
 
 pub type Stage = size_down | size_up | spacing | colors
@@ -55,6 +55,34 @@ pub spec fn Search.leaves_standing(self, earlier: Search) -> Bool {
     not looks_as_large(shown.look.font_px, @screen, size.font_px, earlier.screen)
       and not (@recommended is some(found) and found.font_px < shown.look.font_px)
   }
+}
+
+// So a visit that didn't take over can't be the earliest that still stands.
+pub proof fn leaves_standing_is_transitive(first: Search, second: Search, third: Search) {
+  claim if second.leaves_standing(first) and third.leaves_standing(second) {
+    third.leaves_standing(first)
+  }
+
+  if not second.leaves_standing(first) or not third.leaves_standing(second) { return }
+  (some(was), some(then)) = (first.recommended, second.recommended) else return
+  prove not looks_as_large(then.font_px, second.screen, was.font_px, first.screen)
+  prove every shown in third.readings {
+    not looks_as_large(shown.look.font_px, third.screen, was.font_px, first.screen)
+  } by {
+    smaller_is_transitive(
+      shown.look.font_px, third.screen, then.font_px, second.screen, was.font_px, first.screen,
+    )
+  }
+}
+
+// Whether her settings should now come from this visit, if they came from `earlier`.
+pub fn Search.takes_over_from(self, earlier: Search) -> Bool {
+  claim result == not @leaves_standing(earlier)
+
+  size = earlier.recommended else return true
+  if @recommended is not none and not @may_need_larger() { return true }
+  needed_px = convert(size.font_px, earlier.screen, @screen)
+  @readings.any(reading => reading.look.font_px >= needed_px)
 }
 
 // Whether she has read fluently in what `print` shows on `screen`: the same color codes, and a
