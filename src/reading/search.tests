@@ -64,6 +64,26 @@ test "a reader who starts slowly and stumbles on the way up is tried in larger p
   expect search.recommended?.font_px == 47
 }
 
+test "a reader who misses words in large print is tried in smaller" {
+  search = run((look, _) => match look.font_px {
+    59..=93 => (4_000, 2)
+    30..=47 => (4_000, 0)
+    else => (14_000, 3)
+  })
+
+  expect search.sizes_tried() == [93, 93, 59, 59, 37, 24, 24, 30, 30] + List.filled(14, 30)
+  expect search.recommended?.font_px == 30
+}
+
+test "a reader who fails her first three sizes, but was fluent once, is tried on the way up" {
+  search = run((look, at) => {
+    if at is 1 | 2 { (4_000, 2) } else if look.font_px >= 74 { (4_000, 0) } else { (14_000, 3) }
+  })
+
+  expect search.sizes_tried().first_items(11) == [93, 93, 93, 59, 59, 37, 37, 47, 47, 74, 74]
+  expect search.recommended?.font_px == 74
+}
+
 test "a reader who can't read the largest print is asked only twice, and gets no size" {
   search = run((_, _) => (20_000, 8))
   expect search.sizes_tried() == [93, 93] and search.recommended is none
