@@ -84,6 +84,29 @@ test "a reader who fails her first three sizes, but was fluent once, is tried on
   expect search.recommended?.font_px == 74
 }
 
+type Stumble = Int where 2 <= it <= 10
+
+// `start` has the words that she misses in each of her first sentences, if she stumbles on it.
+test "however her first four sentences go, a steady reader gets a size" (
+  start: [Stumble?; 4],
+  stumble_ms: ReadingMs,
+) {
+  for size in font_sizes(tablet) {
+    search = run((look, at) => {
+      if at < 4 and start[at] is some(missed) {
+        (stumble_ms, missed)
+      } else {
+        slows_below(size, look)
+      }
+    })
+
+    expect search.recommended is not none
+
+    // Whatever the start, she's then shown two sizes that she's at ease in.
+    if size <= 24 { expect search.recommended?.font_px == size }
+  }
+}
+
 test "a reader who can't read the largest print is asked only twice, and gets no size" {
   search = run((_, _) => (20_000, 8))
   expect search.sizes_tried() == [93, 93] and search.recommended is none

@@ -22,10 +22,24 @@ spec fn may_give_up(sizes: [FontSize], from: Look, readings: [Reading], best: Sp
   }
 }
 
+// Whether she has been shown at most two sizes, and her reading has fallen away twice at each.
+spec fn has_only_stumbled(readings: [Reading], best: Speed) -> Bool {
+  (every reading in readings {
+    readings.count(it => it.look == reading.look and not it.keeps_pace(best)) >= 2
+  }) and every a in readings, b in readings, c in readings {
+    a.look == b.look or b.look == c.look or a.look == c.look
+  }
+}
+
 // What follows a reading of `look` on the way down. `sizes` go from the smallest up.
 pub fn descend(sizes: [FontSize], look: Look, readings: [Reading], best: Speed) -> Move {
   claim if result is :found(found) { is_confirmed(found, readings, best) }
   claim if result is :nothing_fluent { may_give_up(sizes, look, readings, best) }
+
+  // A bad start never ends the way down while there's smaller print to try.
+  claim if has_only_stumbled(readings, best) and sizes.any(size => size < look.font_px) {
+    result is :down(_)
+  }
 
   here = readings.filter(reading => reading.look == look)
   failures = here.count(reading => not reading.keeps_pace(best))
