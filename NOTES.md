@@ -7,10 +7,11 @@
 - **What is "fluent"?** The spec doesn't say. Here it is at most one word missed in ten, at least 40
   words a minute, and at least 80% of her own best speed on that visit. A low-vision specialist
   should confirm those numbers.
-- **Should a bad start end the visit?** Missing two words in two of her first three sentences ends
-  it with no size, and withdraws her older settings until it's removed or she's tested again. Nerves
-  can do that, and so can tunnel vision, for which the largest print is the hardest. The alternative
-  is to try smaller print before giving up.
+- **Should a bad start be followed by a second reading of the first size that she gets through?** It
+  isn't, so her best speed can come from print that's already too small, and slow readings then pass
+  as fluent. About 1 in 8 simulated readers with a bad start got a size at which they read half as
+  fast or worse, and none of the others did. One who stumbles twice at 93 pixels, reads 59 well and
+  everything smaller at half speed is told 10. A second reading at 59 would give her 59.
 - **Should the comparisons be able to overturn her size?** They can't, since she may only be tired.
   She keeps it even if she then fails all 14 sentences at that size.
 - **Should there be a margin?** The recommendation is the very print that she read, with nothing

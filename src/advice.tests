@@ -63,10 +63,7 @@ test "once she can't read any size, an older visit's settings aren't offered" wi
     device = add_device(elm, ada, tablet)
     _ = read_to_end(elm, start_visit(elm, ada, device), 24)
     later = start_visit(elm, ada, device)
-    for _ in 0..2 {
-      _ = elm.post("{begin_trial(elm, later).0}/result", result_json(30_000, 9))
-    }
-
+    _ = read_by_size(elm, later, (_, _) => (30_000, 9))
     expect elm.get("{ada}/settings").text_at("error") == "no_fluent_size"
 
     compared = elm.get("{ada}/comparison")
@@ -86,10 +83,7 @@ test "a reader who was fluent only once isn't told that she never was" with scen
     elm = sign_up("elm")
     ada = add_reader(elm)
     visit = start_visit(elm, ada, add_device(elm, ada, tablet))
-    for missed_words in [0, 2, 2] {
-      _ = elm.post("{begin_trial(elm, visit).0}/result", result_json(4_000, missed_words))
-    }
-
+    _ = read_by_size(elm, visit, (_, done) => (4_000, if done == 0 { 0 } else { 2 }))
     expect elm.get("{ada}/settings").text_at("message")
       == "She wasn't fluent twice at any one size on that visit."
   })
@@ -185,7 +179,7 @@ test "a screen that's too small for her neither shrinks her settings nor withdra
     expect elm.get("{ada.path}/comparison").text_at("size.trend") == "unknown"
 
     third = start_visit(elm, ada.path, ada.phone_id)
-    _ = read_by_size(elm, third, (_, _) => badly)
+    expect read_by_size(elm, third, (_, _) => badly) == [64, 64, 40, 40, 26, 26]
     expect elm.get(third).json_at("recommended") == "null"
     expect_settings(elm.get("{ada.path}/settings"), ada.tablet_visit, 93, 81)
     expect elm.get("{ada.path}/comparison").text_at("later.id") == id_of(third)
@@ -206,7 +200,8 @@ test "a small screen takes over if she's fluent below its largest print" with sc
 
 test "a visit that showed just her size takes over, even if it found none" with scenarios {
   with_reader_told_93((elm, cy) => {
-    _ = read_by_size(elm, start_visit(elm, cy.path, cy.tablet_id), (_, _) => badly)
+    visit = start_visit(elm, cy.path, cy.tablet_id)
+    expect read_by_size(elm, visit, (_, _) => badly) == [93, 93, 59, 59, 37, 37]
     expect elm.get("{cy.path}/settings").text_at("error") == "no_fluent_size"
   })
 }

@@ -13,6 +13,7 @@
 //   refuse a trend that hangs on the largest size shown, and one in visits.stet warns her of it.
 // - A screen that's too small for her shrinks or withdraws her settings. The claims in advice.stet
 //   take them from the earliest visit that no later one says anything against.
+// - A bad start sends her home with nothing. A claim in staircase.stet keeps the search going.
 // - An interrupted trial counts against her. The claims below let only a result add a reading.
 // - A reading is lost from its visit, or counted twice. `State.rules` refuses that, whichever route
 //   tries.

@@ -32,12 +32,18 @@ fn Model.find_size(
   looks: [Look],
   read: fn(Look, Int) -> (ReadingMs, MissedWords),
 ) -> Look? {
-  var at = looks.size - 1
+  var at = looks.size - 1, sizes_failed = 0, has_got_through = false
   loop {
     @show_size(looks[at], read)
     here = @readings.filter(it => it.look == looks[at])
-    if here.count(it => not @keeps_pace(it)) >= 2 { break }
-    if @readings.size < 3 or not here.any(it => @keeps_pace(it)) { continue }
+    if here.count(it => not @keeps_pace(it)) >= 2 {
+      sizes_failed += 1
+      if has_got_through or sizes_failed == 3 { break }
+    } else {
+      if @readings.size < 3 or not here.any(it => @keeps_pace(it)) { continue }
+      has_got_through = true
+    }
+
     if at == 0 { break }
     at = max(at - 2, 0)
   }

@@ -107,9 +107,15 @@ test "however her first four sentences go, a steady reader gets a size" (
   }
 }
 
-test "a reader who can't read the largest print is asked only twice, and gets no size" {
+test "a reader who can't read any print is asked twice at three sizes, and gets no size" {
   search = run((_, _) => (20_000, 8))
-  expect search.sizes_tried() == [93, 93] and search.recommended is none
+  expect search.sizes_tried() == [93, 93, 59, 59, 37, 37] and search.recommended is none
+}
+
+test "a bad start is over once she has got through a size" {
+  search = run((look, _) => (4_000, if look.font_px == 59 { 0 } else { 2 }))
+  expect search.sizes_tried()[..8] == [93, 93, 59, 37, 37, 47, 47, 59]
+  expect search.recommended?.font_px == 59
 }
 
 test "a reader who is always very slow gets no size" {

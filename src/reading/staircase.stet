@@ -1,8 +1,8 @@
 // Steps the size down and then up, to find the smallest at which a reader stays fluent.
 //
 // She starts at the largest size, and goes down two sizes at a time until her reading falls away
-// twice at the same one. From there she goes up one at a time, until she has been fluent twice at
-// the same size. No size takes more than three readings.
+// twice at the same one, unless that's only a bad start. From there she goes up one at a time,
+// until she has been fluent twice at the same size. No size takes more than three readings.
 import ./fluency { is_confirmed, Reading, Speed }
 import ./look { FontSize, Look }
 
@@ -26,9 +26,10 @@ spec fn may_give_up(sizes: [FontSize], from: Look, readings: [Reading], best: Sp
 spec fn has_only_stumbled(readings: [Reading], best: Speed) -> Bool {
   (every reading in readings {
     readings.count(it => it.look == reading.look and not it.keeps_pace(best)) >= 2
-  }) and every a in readings, b in readings, c in readings {
-    a.look == b.look or b.look == c.look or a.look == c.look
-  }
+  })
+    and every a in readings, b in readings, c in readings {
+      a.look == b.look or b.look == c.look or a.look == c.look
+    }
 }
 
 // What follows a reading of `look` on the way down. `sizes` go from the smallest up.
@@ -37,18 +38,34 @@ pub fn descend(sizes: [FontSize], look: Look, readings: [Reading], best: Speed) 
   claim if result is :nothing_fluent { may_give_up(sizes, look, readings, best) }
 
   // A bad start never ends the way down while there's smaller print to try.
-  claim if has_only_stumbled(readings, best) and sizes.any(size => size < look.font_px) {
+  claim if readings.last()?.look == look
+      and has_only_stumbled(readings, best)
+      and sizes.any(size => size < look.font_px) {
     result is :down(_)
   }
 
-  here = readings.filter(reading => reading.look == look)
-  failures = here.count(reading => not reading.keeps_pace(best))
-  if failures >= failures_to_leave_size { return climb(sizes, look, readings, best) }
-  if failures == here.size or readings.size < opening_readings { return :down(look) }
+  if has_fallen_away(look, readings, best) {
+    if not is_bad_start(look, readings, best) { return climb(sizes, look, readings, best) }
+  } else if readings.size < opening_readings
+      or not readings.any(it => it.look == look and it.keeps_pace(best)) {
+    return :down(look)
+  }
 
   smaller = sizes.filter(size => size < look.font_px)
   font_px = smaller.last_items(2).first() else return climb(sizes, look, readings, best)
   :down(Look { ..look, font_px })
+}
+
+fn has_fallen_away(look: Look, readings: [Reading], best: Speed) -> Bool {
+  readings.count(it => it.look == look and not it.keeps_pace(best)) >= failures_to_leave_size
+}
+
+// Whether `look` is her opening size, or the next after she fell away at that. Nerves can spoil her
+// first sentences, and with tunnel vision the largest print is the hardest.
+fn is_bad_start(look: Look, readings: [Reading], best: Speed) -> Bool {
+  earlier = readings.filter(it => it.look != look)
+  opening = earlier.first() else return true
+  earlier.all(it => it.look == opening.look) and has_fallen_away(opening.look, readings, best)
 }
 
 // What follows a reading of `from` on the way up.
