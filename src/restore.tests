@@ -1,5 +1,5 @@
 // Scenes in which the operator puts back a copy of the data.
-import server/scenarios { TestClient, kill, main_host, send_sigterm, start }
+import server/scenarios { TestClient, kill, main_host, power_loss, send_sigterm, start }
 import ./helpers { add_device, add_reader, begin_trial, sign_up, start_visit, with_server }
 import ./reading/samples { tablet }
 import ./reading/sentences { supply }
@@ -51,5 +51,53 @@ test "after a restore, each library's reader gets what would have been her 1,001
     kill()
     start_as_usual()
     expect sitters.map(sitter => sitter.deal()) == firsts.map(first => (first + 1_000) % supply)
+  })
+}
+
+// The first two readers are one library's, and the third is another's.
+type WhichSitter = Int where 0 <= it < 3
+
+// `restore` puts back the latest copy, and then makes a new one, as README.md says to.
+type Event = deal(WhichSitter) | rename(WhichSitter) | back_up | restore | restart | lose_power
+
+test "in any order of events, no sentence comes twice, and only a restore skips any" (
+  events: [Event; 10],
+) with scenarios {
+  set_time_limit(2m)
+  with_server(() => {
+    (elm, oak) = (sign_up("elm"), sign_up("oak"))
+    sitters = [elm, elm, oak].map(new_sitter)
+    var last = sitters.map(sitter => sitter.deal()), seen = Set<(Int, Int)>()
+    var backup = back_up(), last_in_backup = copy last
+    for at, number in last { seen.add((at, number)) }
+
+    ending: List<Event> = [:deal(0), :deal(1), :deal(2)]
+    for event in events[..] + ending {
+      match event {
+        :deal(at) => {
+          number = sitters[at].deal()
+          expect not seen.has((at, number))
+          expect number == (last[at] + 1) % supply
+          seen.add((at, number))
+          last[at] = number
+        }
+        :rename(at) =>
+          expect sitters[at].library.put(sitters[at].reader, `{"name":"Cy"}`).status() == 200
+        :back_up | :restore => {
+          if event is :restore {
+            restore(backup)
+            last = last_in_backup.map(number => number + 1_000)
+          }
+
+          backup = back_up()
+          last_in_backup = copy last
+        }
+        :restart => start_as_usual()
+        :lose_power => {
+          power_loss()
+          start_as_usual()
+        }
+      }
+    }
   })
 }
