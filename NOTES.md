@@ -20,12 +20,10 @@
   Readers have no login. A person who is registered twice counts as two readers. The password can't
   be changed or reset, so a helper who leaves keeps her access, and a library that forgets it loses
   its records.
-- **What should follow a restore from a backup?** Decks go back with the rest of the data, so a
-  reader is dealt again the sentences that she has seen since. The alternative is a step that moves
-  every deck forward after a restore.
 
 ## What must always hold
-1. I never see the same test sentence twice, on this visit or a later one.
+1. I never see the same test sentence twice, on this visit or a later one. That holds after a
+   restore too, within the limits that README.md gives.
 2. I'm never told to use print that is smaller than print I really read fluently.
 3. On each of my devices, my print looks at least as large as it did in the test: conversions round
    up to a whole pixel.

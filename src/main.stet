@@ -4,7 +4,8 @@
 //
 // What must never happen, and what stops it:
 // - A reader sees a sentence twice. `Deck.deal` never repeats, `State.rules` keeps her deck from
-//   going back, and the claims below let only a new trial turn a number into a sentence.
+//   going back, and the claims below let only a new trial turn a number into a sentence. A
+//   restore moves every deck on, and the same rules let no trial have a sentence that it skipped.
 // - She's told a size that's smaller than one she read fluently. The claim on `Search` refuses
 //   that, and those in print.stet and advice.stet carry it to each device.
 // - She's told to set print that she never saw. The claims in trials.stet tie the print that's sent
@@ -31,6 +32,7 @@ import server/config
 import server/http
 import server/members
 import server/private_rows
+import server/rules
 import server/saved_state
 import ./access
 import ./accounts
@@ -75,16 +77,22 @@ fn sign_in(request: http.SignInRequest) -> auth.SignIn<Text> {
 }
 
 // HOSTS lists the names that the server answers to, and DATA is the folder for its data.
+// AFTER_RESTORE=1 says that the folder has just been put back from a copy.
 fn main() {
   system.private_file_modes()  // so that this machine's other users can't read what it saves
   host = settings.host("HOST") else "127.0.0.1"
   port = settings.port("PORT") else 8080
+  is_after_restore = settings.bool("AFTER_RESTORE") else false
 
   http_config = http.Config { max_body: 4_096 }
 
   // Check the settings first, since opening the data may upgrade it, and that can't be undone.
   http_config.validate(host)
   with saved_state.Store = database.open() {
+    if is_after_restore {
+      database.change(rules.no_caller(), (state, _) => state.count_restore())
+    }
+
     // Up to four cores serve requests. They share what's provided above, and each has its own
     // copy of anything that's created inside this call.
     cores.each(config.core_count(port), _ => {

@@ -24,7 +24,7 @@ ReadersResponse is Json { writes_null = true }
 fn create(caller: SignedIn<Text>, request: Request, new: NewReader) -> Response {
   database.write(request, caller, (state, tx) => {
     id = tx.new_id()
-    reader = Reader { name: new.name, deck: Deck(Random.below(sentences.supply)) }
+    reader = Reader { name: new.name, deck: Deck(Random.below(sentences.supply), state.restores) }
     state.readers.insert((tx.user_id, id), Private(tx.user_id, reader))
     Created(ReaderResponse { id, name: new.name }).respond()
   })

@@ -1,6 +1,8 @@
 // Scenes in which the operator puts back a copy of the data.
 import server/scenarios { TestClient, kill, main_host, power_loss, send_sigterm, start }
-import ./helpers { add_device, add_reader, begin_trial, sign_up, start_visit, with_server }
+import ./helpers {
+  add_device, add_reader, begin_trial, read_to_end, result_json, sign_up, start_visit, with_server,
+}
 import ./reading/samples { tablet }
 import ./reading/sentences { supply }
 
@@ -51,6 +53,57 @@ test "after a restore, each library's reader gets what would have been her 1,001
     kill()
     start_as_usual()
     expect sitters.map(sitter => sitter.deal()) == firsts.map(first => (first + 1_000) % supply)
+  })
+}
+
+test "a start after a restore leaves her readings, her open trial and her settings alone"
+    with scenarios {
+  with_server(() => {
+    Sitter { library, reader, visit } = new_sitter(sign_up("elm"))
+    _ = read_to_end(library, visit, 30)
+    device = library.get("{reader}/devices").text_at("devices.0.id")
+    (trial, _) = begin_trial(library, start_visit(library, reader, device))
+    paths = ["{reader}/visits", "{reader}/settings"]
+    before = paths.map(path => library.get(path).body)
+
+    restore(back_up())
+    expect paths.map(path => library.get(path).body) == before
+    expect library.post("{trial}/result", result_json(4_000)).int_at("trials_completed") == 1
+  })
+}
+
+// There are 226,981 sentences.
+test "each start after a restore skips more, until she has none, but a newcomer starts level"
+    with scenarios {
+  set_time_limit(2m)
+  with_server(() => {
+    elm = sign_up("elm")
+    ada = new_sitter(elm)
+    first = ada.deal()
+    for _ in 0..226 { start(["AFTER_RESTORE=1"]) }
+    expect ada.deal() == (first + 226_001) % supply
+
+    start(["AFTER_RESTORE=1"])
+    expect elm.post("{ada.visit}/trials", "").text_at("error") == "no_sentences_left"
+
+    bea = new_sitter(elm)
+    her_first = bea.deal()
+    start(["AFTER_RESTORE=1"])
+    expect bea.deal() == (her_first + 1_001) % supply
+  })
+}
+
+test "whatever fails as it starts after a restore, every reader skips alike" with scenarios {
+  with_server(() => {
+    sitters = ["elm", "oak"].map(name => new_sitter(sign_up(name)))
+    firsts = sitters.map(sitter => sitter.deal())
+    simulate(() => start(["AFTER_RESTORE=1"]))
+    power_loss()
+    start_as_usual()
+
+    // A start that's cut short is made again, and may have counted already.
+    skipped = [0, 1].map(at => (sitters[at].deal() - firsts[at] - 1).floor_mod(supply))
+    expect skipped[0] == skipped[1] and skipped[0] >= 1_000 and skipped[0] % 1_000 == 0
   })
 }
 

@@ -4,7 +4,7 @@ import server/private_rows { Private }
 import server/saved_state { Tx }
 import server/store
 import ./reading/screen { Screen }
-import ./reading/sentences { Deck }
+import ./reading/sentences { Deck, Restores }
 import ./reading/visit { Visit }
 
 // Quotas for one library, and for one reader.
@@ -25,11 +25,22 @@ pub type State {
   pub readers: store.Table<(Text, Text), Private<Reader>> = store.Table(),
   pub devices: store.Table<(Text, Text, Text), Private<Device>> = store.Table(),
   pub visits: store.Table<(Text, Text, Text), Private<Visit>> = store.Table(),
+  pub readonly restores: Restores = 0,
 }
 
 pub State is store.Tables
 
 pub const database = saved_state.Database<State>.new()
+
+// Moves every reader's deck on, past what she may have seen since this data was copied.
+pub fn State.count_restore(edit self) {
+  claim @restores == old @restores + 1
+
+  @restores += 1
+}
+
+// A reader's deck, less what restores have skipped. Her saved one may be behind.
+pub fn State.deck_of(self, reader: Reader) -> Deck { reader.deck.as_of(@restores) }
 
 // Deletes the records of a library that has closed its account. The change is made as that library.
 pub fn State.remove_member(edit self, edit tx: Tx, _member_id: Str) {
@@ -38,7 +49,7 @@ pub fn State.remove_member(edit self, edit tx: Tx, _member_id: Str) {
   claim @visits.count_under(old tx.user_id) == 0
 
   // A new table won't compile until it's listed here.
-  State { readers: _, devices: _, visits: _ } = self
+  State { readers: _, devices: _, visits: _, restores: _ } = self
   _ = @readers.remove_range(:under(tx.user_id))
   _ = @devices.remove_range(:under(tx.user_id))
   _ = @visits.remove_range(:under(tx.user_id))
@@ -49,7 +60,8 @@ pub State is saved_state.Stored {
 
   // This runs after every change. If a rule is broken, nothing is saved.
   fn rules(before: State, after: State, edit tx: Tx) {
-    State { readers, devices, visits } = after  // A new table won't compile until it's listed here.
+    // A new table won't compile until it's listed here.
+    State { readers, devices, visits, restores } = after
     library = copy tx.user_id
 
     // A rule has to look inside rows, and only those that the library owns can pass the rules
@@ -58,12 +70,15 @@ pub State is saved_state.Stored {
 
     decks_move_on = readers.all_changes(before.readers, (_, old_row, new_row) => {
       match (old_row?.read(pass), new_row?.read(pass)) {
-        (some(earlier), some(later)) => later.deck.follows(earlier.deck)
+        (some(earlier), some(later)) => after.deck_of(later).follows(before.deck_of(earlier))
         else => true
       }
     })
 
-    kept_decks_move_on = tx.keeps_rule("a reader's deck never goes back", decks_move_on)
+    kept_decks_move_on = tx.keeps_rule(
+      "a reader's deck never goes back",
+      decks_move_on and restores >= before.restores,
+    )
     proved require kept_decks_move_on
 
     trials_are_fresh = visits.all_changes(
@@ -71,10 +86,9 @@ pub State is saved_state.Stored {
       ((owner, reader_id, _), old_row, new_row) => {
         trial = new_row?.read(pass)?.open_trial else return true
         if old_row?.read(pass)?.open_trial == trial { return true }
-        earlier = before.readers.get((owner, reader_id)) else return false
-        later = readers.get((owner, reader_id)) else return false
-        earlier.read(pass)?.deck.has_dealt(trial) == false
-          and later.read(pass)?.deck.has_dealt(trial) == true
+        earlier = before.readers.get((owner, reader_id))?.read(pass) else return false
+        later = readers.get((owner, reader_id))?.read(pass) else return false
+        not before.deck_of(earlier).has_dealt(trial) and later.deck.has_dealt(trial)
       },
     )
 

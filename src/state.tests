@@ -130,6 +130,37 @@ test "a new trial has a sentence that was just dealt" {
   expect is_saved == (trial == 1)
 }
 
+test "a sentence that a restore skipped can't be dealt" {
+  var before = State {}
+  add_reader(edit before, "elm", 0)
+  before.count_restore()
+
+  is_caught_up = each(true, false)
+  var deck = if is_caught_up { before.deck_of(ada()) } else { ada().deck }
+  visit = new_visit().with_trial(deck.deal() else panic("she has sentences left"))
+  var after = copy before, tx = saved_state.fake_tx("elm", Moment.epoch())
+  after.readers.put(("elm", "0"), Private("elm", Reader { ..ada(), deck }))
+  after.visits.put(("elm", "0", "0"), Private("elm", visit))
+  saved_state.run_rules(before, after, edit tx)
+  expect (tx.broken_rule is none) == is_caught_up
+}
+
+test "a restore's skip can't be undone" {
+  var before = State {}, tx = saved_state.fake_tx("elm", Moment.epoch())
+  add_reader(edit before, "elm", 0)
+  before.count_restore()
+
+  var after = copy before
+  if each(true, false) {
+    after.restores = 0
+  } else {
+    after.readers.put(("elm", "0"), Private("elm", Reader { ..ada(), deck: Deck(0, restores: 1) }))
+  }
+
+  saved_state.run_rules(before, after, edit tx)
+  expect tx.broken_rule.map(rule => "{rule}") == "a reader's deck never goes back"
+}
+
 // A visit in which she took these times, and whose last trial is closed.
 fn visit_after(
   times: [ReadingMs],

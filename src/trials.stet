@@ -67,6 +67,7 @@ fn begin(caller: SignedIn<Text>, request: Request, reader_id: Str, visit_id: Str
     viewer = access.writer_for(tx)
     var reader = access.reader(state, viewer, reader_id)
     var visit = access.visit(state, viewer, reader_id, visit_id)
+    reader.deck = state.deck_of(reader)
     trial = next_trial(edit reader.deck, edit visit)
     state.readers.put((tx.user_id, reader_id), Private(tx.user_id, reader))
     state.visits.put((tx.user_id, reader_id, visit_id), Private(tx.user_id, visit))
@@ -140,5 +141,5 @@ spec fn saved_visit(state: State, tx: Tx, reader_id: Str, visit_id: Str) -> Visi
 }
 
 spec fn saved_deck(state: State, tx: Tx, reader_id: Str) -> Deck? {
-  access.saved_reader(state, access.writer_for(tx), reader_id)?.deck
+  state.deck_of(try access.saved_reader(state, access.writer_for(tx), reader_id))
 }

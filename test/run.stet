@@ -1,6 +1,7 @@
 // Checks the built server, with real sockets and files. It's run in an empty folder, with the
 // program's path in PROGRAM, a free port in PORT, and its address in URL.
 import exec
+import io
 import json { Json }
 import settings
 import unix
@@ -24,12 +25,23 @@ const phone =
   `{"name":"phone","screen":{"width_mm":65,"width_px":390,"height_px":844,"distance_mm":300}}`
 
 // Starts the server, and waits until it says that it's ready.
-fn start() -> exec.Child {
+fn start(variables: List<exec.EnvVar> = []) -> exec.Child {
   program = settings.program("PROGRAM") else panic("PROGRAM isn't set")
-  options = exec.Start { output: :pipe, error: :inherit, overrides: exec.any_environment() }
+  options = exec.Start {
+    output: :pipe,
+    error: :inherit,
+    settings: variables,
+    overrides: exec.any_environment(),
+  }
+
   :started(server) = exec.start(program, options) else panic("the server didn't start")
   if Exec.stream(server, :output)?.next() is none { panic("the server didn't start") }
   server
+}
+
+fn copy_folder(from: Path, to: Path) {
+  io.make_folders(to)
+  for name in io.list_names(from) { io.copy_file("{from}/{name}", "{to}/{name}") }
 }
 
 fn main() {
@@ -68,6 +80,21 @@ fn main() {
 
   devices = api.get_json<Settings>("/readers/{reader}/settings").devices
   if devices.map(device => device.print.font_px) != [37, 34] { panic("her settings are wrong") }
+
+  // A backup and a restore, as README.md has them.
+  next_visit =
+    api.post_json<Made>("/readers/{reader}/visits", json.encode(NewVisit { device_id })).id
+  _ = exec.stop(server, :term, 10s)
+  copy_folder("data", "backup")
+  server = start()
+  first = api.post_json<Trial>("/readers/{reader}/visits/{next_visit}/trials", "\{}").id
+  _ = exec.stop(server, :term, 10s)
+  io.rename("data", "lost")
+  copy_folder("backup", "data")
+  _ = exec.stop(start([exec.EnvVar { name: "AFTER_RESTORE", value: "1" }]), :kill, 0s)
+  server = start()
+  trial = api.post_json<Trial>("/readers/{reader}/visits/{next_visit}/trials", "\{}")
+  if trial.id != (first + 1_000) % 226_981 { panic("the restore didn't skip 1,000 sentences") }
 
   // On Windows, :term is a kill.
   stopped = exec.stop(server, :term, 10s)
