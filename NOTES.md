@@ -1,6 +1,9 @@
 # Notes
 
 ## Open questions
+- **What should a restore do to a password that was changed since the copy?** The old password and
+  its tokens come back with the rest of the data, which breaks rule 9 until the library changes it
+  again. The service can't tell from the copy, so README.md has the operator warn the libraries.
 - **"Never smaller than one she actually read fluently"** is taken to mean that she has read the
   recommended size fluently, and not that it is the largest size that she read. The other reading
   would always recommend the print that a visit starts with.
@@ -17,9 +20,7 @@
 - **Should there be a margin?** The recommendation is the very print that she read, with nothing
   added for long reading or tired eyes.
 - **Who signs in?** A library has one account, which its helpers share, and anyone may open one.
-  Readers have no login. A person who is registered twice counts as two readers. The password can't
-  be changed or reset, so a helper who leaves keeps her access, and a library that forgets it loses
-  its records.
+  Readers have no login. A person who is registered twice counts as two readers.
 
 ## What must always hold
 1. I never see the same test sentence twice, on this visit or a later one. That holds after a
@@ -33,6 +34,7 @@
 7. A visit on a screen with no room for my size never shrinks or withdraws my settings, unless it
    shows that I'm fluent in print smaller than its largest.
 8. My settings are always print that I read fluently, on the visit that they name.
+9. Once our password is changed, no earlier password or token opens our records.
 
 ## Other rules
 - Her speed counts only the words that she read correctly, rounded down to whole words a minute. Her
@@ -60,4 +62,5 @@
   name has up to 100 characters. Widths and distances are from 10 to 10,000 mm, and a screen's side
   from 100 to 20,000 pixels.
 - A login lasts 30 days. A library has at most 20, and one more ends the least recently used.
+- A library may choose a password that it has had before, which then works again.
 - What's deleted can stay in the server's files, and in replies kept for retries, for about a day.

@@ -15,6 +15,11 @@ pub fn log_in(name: Str) -> TestClient {
     .with_login(anonymous().post("/login", "name={name}&password={name}+password", :form))
 }
 
+pub fn put_password(library: TestClient, from: Str, to: Str) -> Reply {
+  body = json.object().put("old_password", from).put("new_password", to).finish()
+  library.put("/me/password", body)
+}
+
 // Returns the new reader's path.
 pub fn add_reader(library: TestClient, name: Str = "Ada") -> Text {
   "/readers/{library.post("/readers", json.object().put("name", name).finish()).text_at("id")}"

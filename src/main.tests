@@ -2,17 +2,19 @@
 import json
 import server/access_test { Customer }
 import server/request_search
-import server/scenarios { TestClient, anonymous, day, send_unlogged, stored_rows, wait }
+import server/scenarios { TestClient, anonymous, as_user, day, send_unlogged, stored_rows, wait }
 import server/two_worlds
 import ./helpers {
-  add_device, add_reader, begin_trial, log_in, read_to_end, result_json, sign_up, start_visit,
-  with_server,
+  add_device, add_reader, begin_trial, log_in, put_password, read_to_end, result_json, sign_up,
+  start_visit, with_server,
 }
 import ./reading/samples { tablet }
 
 fn set_up_library(name: Str) -> Customer {
-  // The tests can't guess a password, so this shows them how an account is closed.
-  _ = sign_up(name).call("DELETE", "/me", json.object().put("password", "{name} password").finish())
+  // The tests can't guess a password, so this shows them how one is changed and an account closed.
+  password = "{name} password"
+  changed = as_user(name).with_login(put_password(sign_up(name), password, password))
+  _ = changed.call("DELETE", "/me", json.object().put("password", password).finish())
 
   (library, spare) = (sign_up(name), log_in(name))
   reader = add_reader(library, name)
@@ -39,11 +41,18 @@ test "no sequence of requests breaks a rule" (seed: request_search.Seed) with sc
   request_search.run(with_server, seed, set_up_library)
 }
 
+// Its refused change of password gives `two_worlds` a request to repeat that won't end its login.
+fn sign_up_outsider() -> TestClient {
+  oak = sign_up("oak")
+  expect put_password(oak, "elm password", "a new password").status() == 403
+  oak
+}
+
 // The outsiders try each id and word of the scene in each part of each path, so it has to be short.
 test "nobody else can tell that a library has a reader, or that she has visited" with scenarios {
   set_time_limit(5m)
   two_worlds.run(with_server, worlds => {
-    (elm, oak) = (sign_up("elm"), sign_up("oak"))
+    (elm, oak) = (sign_up("elm"), sign_up_outsider())
     _ = worlds.secretly(owner: elm, outsiders: [oak, anonymous()], () => {
       ada = add_reader(elm)
       begin_trial(elm, start_visit(elm, ada, add_device(elm, ada, tablet))).1
@@ -66,7 +75,7 @@ fn read_off_the_record(library: TestClient, visit: Str, smallest_px: Int) {
 test "nobody else can tell her results, her settings or how her visits compare" with scenarios {
   set_time_limit(5m)
   two_worlds.run(with_server, worlds => {
-    (elm, oak) = (sign_up("elm"), sign_up("oak"))
+    (elm, oak) = (sign_up("elm"), sign_up_outsider())
     _ = worlds.secretly(owner: elm, outsiders: [oak, anonymous()], () => {
       ada = add_reader(elm)
       device = add_device(elm, ada, tablet)
@@ -85,7 +94,7 @@ test "nobody else can tell her results, her settings or how her visits compare" 
 test "a library's own lists and settings don't depend on another's records" with scenarios {
   set_time_limit(5m)
   two_worlds.run(with_server, worlds => {
-    (elm, oak) = (sign_up("elm"), sign_up("oak"))
+    (elm, oak) = (sign_up("elm"), sign_up_outsider())
     bea = add_reader(oak)
     read_off_the_record(oak, start_visit(oak, bea, add_device(oak, bea, tablet)), 93)
     _ = worlds.secretly(owner: elm, outsiders: [oak], () => {

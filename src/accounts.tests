@@ -1,0 +1,107 @@
+import json
+import tasks
+import server/scenarios { Reply, TestClient, anonymous, as_user, kill, start }
+import ./helpers { add_reader, put_password, sign_up, with_server }
+
+fn try_login(password: Str, name: Str = "elm", by: TestClient = anonymous()) -> Reply {
+  by.post("/login", json.object().put("name", name).put("password", password).finish())
+}
+
+fn opens_records(library: TestClient) -> Bool {
+  status = library.get("/readers").status()
+  expect status is 200 | 401
+  status == 200
+}
+
+test "a new password ends the library's logins and its old password, and nobody else's"
+    with scenarios {
+  with_server(() => {
+    (first, second, oak) = (sign_up("elm"), helpers.log_in("elm"), sign_up("oak"))
+    _ = add_reader(first)
+    readers = first.get("/readers").body
+
+    refused = put_password(first, "not the password", "a new password")
+    expect refused.status() == 403 and refused.text_at("error") == "bad_password"
+    expect opens_records(first) and opens_records(second)
+
+    changed = put_password(first, "elm password", "a new password")
+    expect changed.status() == 200
+    for _ in 0..2 {
+      expect not opens_records(first) and not opens_records(second) and opens_records(oak)
+      expect as_user("elm").with_login(changed).get("/readers").body == readers
+      expect try_login("elm password").status() == 401
+
+      login = try_login("a new password")
+      expect login.body.replace(login.text_at("token"), changed.text_at("token")) == changed.body
+      kill()
+      start([])
+    }
+  })
+}
+
+test "a refused change of password changes nothing, however recent the login" with scenarios {
+  (body, status) = each(
+    (`{"new_password":"a new password"}`, 403),
+    (`{"old_password":null,"new_password":"a new password"}`, 403),
+    (`{"old_password":"","new_password":"a new password"}`, 403),
+    (`{"old_password":"oak password","new_password":"a new password"}`, 403),
+    (`{"old_password":"elm password"}`, 400),
+    (`{"old_password":"elm password","new_password":"shortie"}`, 400),
+    (`{"old_password":"elm password","new_password":"password"}`, 400),
+  )
+
+  with_server(() => {
+    (elm, _) = (sign_up("elm"), sign_up("oak"))
+    refused = elm.put("/me/password", body)
+    expect refused.status() == status and refused.text_at("error") == "bad_password"
+    expect opens_records(elm)
+    expect try_login("a new password").status() == 401
+    expect try_login("elm password").status() == 200
+  })
+}
+
+test "repeating a request from before the change gets nobody back in" with scenarios {
+  with_server(() => {
+    keyed = anonymous().with_header("idempotency-key", "k")
+    elm = sign_up("elm").with_header("idempotency-key", "k")
+    expect try_login("elm password", by: keyed).status() == 200
+    expect put_password(elm, "elm password", "a new password").status() == 200
+
+    expect try_login("elm password", by: keyed).status() == 401
+    expect put_password(elm, "elm password", "a new password").status() == 401
+  })
+}
+
+test "a helper who logs in, or changes the password, during a change isn't left with a way in"
+    with scenarios {
+  with_server(() => {
+    helpers = [sign_up("elm"), helpers.log_in("elm")]
+    replies = simulate(only: [], () => tasks.map_index(3, i => {
+      if i == 2 { return try_login("elm password") }
+      put_password(helpers[i], "elm password", "new password {i}")
+    }))
+
+    expect replies[..2].count(reply => reply.status() == 200) == 1
+    for i in 0..2 {
+      has_won = replies[i].status() == 200
+      expect not opens_records(helpers[i])
+      expect (try_login("new password {i}").status() == 200) == has_won
+      if has_won { expect opens_records(as_user("elm").with_login(replies[i])) }
+    }
+
+    if replies[2].status() == 200 {
+      expect not opens_records(as_user("elm").with_login(replies[2]))
+    }
+  })
+}
+
+test "whatever fails, the password and the logins change together or not at all" with scenarios {
+  with_server(() => {
+    (first, second) = (sign_up("elm"), helpers.log_in("elm"))
+    reply = simulate(() => put_password(first, "elm password", "a new password"))
+    is_changed = try_login("a new password").status() == 200
+    if reply.end is :status(200) { expect is_changed }
+    expect (try_login("elm password").status() == 200) != is_changed
+    expect opens_records(first) != is_changed and opens_records(second) != is_changed
+  })
+}
