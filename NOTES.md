@@ -62,5 +62,6 @@
   name has up to 100 characters. Widths and distances are from 10 to 10,000 mm, and a screen's side
   from 100 to 20,000 pixels.
 - A login lasts 30 days. A library has at most 20, and one more ends the least recently used.
-- A library may choose a password that it has had before, which then works again.
+- A new password can't have a NUL, and has to fit with the library's name in a login of 4,096 bytes.
+  It may be one that the library has had before, which then works again.
 - What's deleted can stay in the server's files, and in replies kept for retries, for about a day.

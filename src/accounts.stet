@@ -1,9 +1,14 @@
 // Signing up, logging in, changing the password and leaving. Each account is a library's.
+import error
+import json
 import server/account
 import server/http { Anyone, NoLimit, Request, Response, SignedIn }
 import server/members
 import server/verbs { Verbs }
 import ./state { database, State }
+
+// The most bytes in a request's body, which is also what limits a password's length.
+pub const max_body = 4_096
 
 pub fn add_routes(edit router: http.Router<Text>) {
   router.write("POST /logout", log_out)
@@ -12,8 +17,12 @@ pub fn add_routes(edit router: http.Router<Text>) {
   router.with(members.slow, group => {
     group.write("POST /join", join)
     group.write("POST /login", log_in)
-    group.write("PUT /me/password", change_password)
     group.write("DELETE /me", leave)
+  })
+
+  // This one's body has two passwords.
+  router.with(http.Options { ..members.slow, max_body: 2 * max_body }, group => {
+    group.write("PUT /me/password", change_password)
   })
 
   members.on_removed(edit router, database, State.remove_member)
@@ -36,7 +45,10 @@ fn log_out(caller: SignedIn<Text>, request: Request) -> Response {
 fn change_password(caller: SignedIn<Text>, request: Request) -> Response {
   old_password = account.password_if_sent(request, "old_password")
   new_password = account.password_in(request, "new_password")
+  new_text = account.text_in(request, "new_password")
   members.new_password(request, caller, old_password, new_password, database, (_, member) => {
+    login = json.object().put("name", member.name).put("password", new_text).finish()
+    error.check(login.size <= max_body, "That's too long to log in with.", code: "bad_password")
     member.to_response()
   })
 }

@@ -1,6 +1,8 @@
 import json
 import tasks
-import server/scenarios { Reply, TestClient, anonymous, as_user, kill, start }
+import server/scenarios {
+  Reply, TestClient, anonymous, as_user, checkpoint, count_writes_containing, kill, start,
+}
 import ./helpers { add_reader, put_password, sign_up, with_server }
 
 fn try_login(password: Str, name: Str = "elm", by: TestClient = anonymous()) -> Reply {
@@ -20,18 +22,21 @@ test "a new password ends the library's logins and its old password, and nobody 
     _ = add_reader(first)
     readers = first.get("/readers").body
 
-    refused = put_password(first, "not the password", "a new password")
+    refused = put_password(first, "not the password", "three red acorns")
     expect refused.status() == 403 and refused.text_at("error") == "bad_password"
     expect opens_records(first) and opens_records(second)
 
-    changed = put_password(first, "elm password", "a new password")
+    since = checkpoint()
+    changed = put_password(first, "elm password", "three red acorns")
     expect changed.status() == 200
+    expect count_writes_containing("three red acorns") == 0
+      and not since.was_logged("three red acorns")
     for _ in 0..2 {
       expect not opens_records(first) and not opens_records(second) and opens_records(oak)
       expect as_user("elm").with_login(changed).get("/readers").body == readers
       expect try_login("elm password").status() == 401
 
-      login = try_login("a new password")
+      login = try_login("three red acorns")
       expect login.body.replace(login.text_at("token"), changed.text_at("token")) == changed.body
       kill()
       start([])
@@ -103,5 +108,27 @@ test "whatever fails, the password and the logins change together or not at all"
     if reply.end is :status(200) { expect is_changed }
     expect (try_login("elm password").status() == 200) != is_changed
     expect opens_records(first) != is_changed and opens_records(second) != is_changed
+  })
+}
+
+// The longest password that fits in a request to join as `name`.
+fn longest_password(name: Str, letters: Str) -> Text {
+  letters.repeat(4_096).first_bytes(4_096 - `{"name":"","password":""}`.size - name.size)
+}
+
+test "the password can be changed from and to the longest that could join, and no longer"
+    with scenarios {
+  name = each("e", "elm-street-library-of-the-north-parish")
+  with_server(() => {
+    (first, second) = (longest_password(name, "the old "), longest_password(name, "the new "))
+    join_with = json.object().put("name", name).put("password", first).finish()
+    elm = as_user("elm").with_login(anonymous().post("/join", join_with))
+
+    // A library could never log in with this one.
+    refused = put_password(elm, first, second + "x")
+    expect refused.status() == 400 and refused.text_at("error") == "bad_password"
+
+    expect put_password(elm, first, second).status() == 200
+    expect try_login(second, name).status() == 200
   })
 }

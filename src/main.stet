@@ -86,7 +86,7 @@ fn main() {
   port = settings.port("PORT") else 8080
   is_after_restore = settings.bool("AFTER_RESTORE") else false
 
-  http_config = http.Config { max_body: 4_096 }
+  http_config = http.Config { max_body: accounts.max_body }
 
   // Check the settings first, since opening the data may upgrade it, and that can't be undone.
   http_config.validate(host)
