@@ -4,28 +4,17 @@
 - **What should a restore do to a password that was changed since the copy?** The old password and
   its tokens come back with the rest of the data, which breaks rule 9 until the library changes it
   again. The service can't tell from the copy, so README.md has the operator warn the libraries.
-- **"Never smaller than one she actually read fluently"** is taken to mean that she has read the
-  recommended size fluently, and not that it is the largest size that she read. The other reading
-  would always recommend the print that a visit starts with.
-- **What is "fluent"?** The spec doesn't say. Here it is at most one word missed in ten, at least 40
-  words a minute, and at least 80% of her own best speed on that visit. A low-vision specialist
-  should confirm those numbers.
 - **Should a bad start be followed by a second reading of the first size that she gets through?** It
   isn't, so her best speed can come from print that's already too small, and slow readings then pass
   as fluent. About 1 in 8 simulated readers with a bad start got a size at which they read half as
   fast or worse, and none of the others did. One who stumbles twice at 93 pixels, reads 59 well and
   everything smaller at half speed is told 10. A second reading at 59 would give her 59.
-- **Should the comparisons be able to overturn her size?** They can't, since she may only be tired.
-  She keeps it even if she then fails all 14 sentences at that size.
-- **Should there be a margin?** The recommendation is the very print that she read, with nothing
-  added for long reading or tired eyes.
-- **Who signs in?** A library has one account, which its helpers share, and anyone may open one.
-  Readers have no login. A person who is registered twice counts as two readers.
 
 ## What must always hold
 1. I never see the same test sentence twice, on this visit or a later one. That holds after a
    restore too, within the limits that README.md gives.
-2. I'm never told to use print that is smaller than print I really read fluently.
+2. I'm never told to use print that is smaller than print I really read fluently. That means that I
+   have read the recommended size fluently, and not that it's the largest size that I read.
 3. On each of my devices, my print looks at least as large as it did in the test: conversions round
    up to a whole pixel.
 4. A trial that was interrupted doesn't count against me.
@@ -37,6 +26,11 @@
 9. Once our password is changed, no earlier password or token opens our records.
 
 ## Other rules
+- A reading is fluent with at most one word missed in ten, at least 40 words a minute, and at least
+  80% of her best speed on that visit. She's told the very print that she read, with no margin.
+- The comparisons can't overturn her size, even if she fails all of their sentences.
+- A library has one account, which its helpers share, and anyone may open one. Readers have no
+  login. A person who is registered twice counts as two readers.
 - Her speed counts only the words that she read correctly, rounded down to whole words a minute. Her
   best speed is the second fastest of her accurate readings in the search for a size.
 - Spacings or schemes are compared by her two speeds in each, added up. Of two rivals that tie, the
