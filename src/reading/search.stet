@@ -65,7 +65,6 @@ pub proof fn leaves_standing_is_transitive(first: Search, second: Search, third:
 
   if not second.leaves_standing(first) or not third.leaves_standing(second) { return }
   (some(was), some(then)) = (first.recommended, second.recommended) else return
-  prove not looks_as_large(then.font_px, second.screen, was.font_px, first.screen)
   prove every shown in third.readings {
     not looks_as_large(shown.look.font_px, third.screen, was.font_px, first.screen)
   } by {
