@@ -1,14 +1,10 @@
 # Notes
 
 ## Open questions
-- **What should a restore do to a password that was changed since the copy?** The old password and
-  its tokens come back with the rest of the data, which breaks rule 9 until the library changes it
-  again. The service can't tell from the copy, so README.md has the operator warn the libraries.
-- **Should a bad start be followed by a second reading of the first size that she gets through?** It
-  isn't, so her best speed can come from print that's already too small, and slow readings then pass
-  as fluent. About 1 in 8 simulated readers with a bad start got a size at which they read half as
-  fast or worse, and none of the others did. One who stumbles twice at 93 pixels, reads 59 well and
-  everything smaller at half speed is told 10. A second reading at 59 would give her 59.
+- **Should she be warned when her menu's size is one that she read badly?** A `choice` has the
+  smallest size that's large enough, however far above hers that is. A reader with tunnel vision,
+  who is fluent from 30 to 47 pixels and misses words at 59, is told to pick one that looks like 59
+  if her menu has nothing between. Rule 11 asks for that, so README.md has the helper check it.
 
 ## What must always hold
 1. I never see the same test sentence twice, on this visit or a later one. That holds after a
@@ -22,12 +18,20 @@
 6. A reading that the service has accepted isn't lost, or counted twice.
 7. A visit on a screen with no room for my size never shrinks or withdraws my settings, unless it
    shows that I'm fluent in print smaller than its largest.
-8. My settings are always print that I read fluently, on the visit that they name.
-9. Once our password is changed, no earlier password or token opens our records.
+8. My settings are always print that I read fluently, on the visit that they name. That's each
+   device's `print`, and rule 10 is for a `choice` from its menu.
+9. Once our password is changed, no earlier password or token opens our records. The limit is a
+   restore, which brings back the copy's passwords and logins.
+10. What I'm told to pick is on my device's menu and looks at least as large as my size, and I read
+    its spacing and colors together, fluently, on the visit that's named.
+11. If the menu has a large enough size, and a pair that I read fluently twice at my size, I get a
+    choice.
 
 ## Other rules
 - A reading is fluent with at most one word missed in ten, at least 40 words a minute, and at least
   80% of her best speed on that visit. She's told the very print that she read, with no margin.
+- After a bad start, the first size that she gets through takes two readings that don't fall away.
+  A start is judged as it went at the time, and doesn't turn bad because she reads faster later.
 - The comparisons can't overturn her size, even if she fails all of their sentences.
 - A library has one account, which its helpers share, and anyone may open one. Readers have no
   login. A person who is registered twice counts as two readers.
@@ -44,6 +48,12 @@
   whole sentence in it. Settings are never shrunk to fit a device.
 - A visit keeps its screen and distance as they were when it began. If they were measured wrongly,
   remove the visit. Settings use each device's measurements as they are now.
+- A menu's pairs are compared by the average of her speeds in whole words a minute, over all her
+  readings of each at her size, fluent or not. The average isn't rounded, and a tie goes to the pair
+  that she read first.
+- A menu has no effect on visits, trials or comparisons.
+- Two labels are the same only if they match exactly, so "M" and "m" may share a list. Menus may
+  share a name.
 - Visits and trials don't expire, and a reader may have several visits under way.
 - A visit has tested her size once the search for one has ended, even if she stopped before the
   comparisons. If the source of her settings found no size, she gets none, since an older visit's
@@ -52,9 +62,9 @@
   `manages_smaller` if one size is at least 40% larger than the other, and else `about_the_same`.
   It's `unknown` if either visit found no size. It's also `unknown` if a visit has
   `may_need_larger`, unless that visit's size is already at least 40% larger than the other's.
-- A library may have 10,000 readers, 30,000 devices and 30,000 visits, and a reader 50 devices. A
-  name has up to 100 characters. Widths and distances are from 10 to 10,000 mm, and a screen's side
-  from 100 to 20,000 pixels.
+- A library may have 10,000 readers, 30,000 devices, 30,000 visits and 200 menus, and a reader 50
+  devices. A name or a label has up to 100 characters. Widths and distances are from 10 to 10,000
+  mm, and a screen's side from 100 to 20,000 pixels.
 - A login lasts 30 days. A library has at most 20, and one more ends the least recently used.
 - A new password can't have a NUL, and has to fit with the library's name in a login of 4,096 bytes.
   It may be one that the library has had before, which then works again.
