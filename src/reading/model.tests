@@ -40,7 +40,8 @@ fn Model.find_size(
       sizes_failed += 1
       if has_got_through or sizes_failed == 3 { break }
     } else {
-      if @readings.size < 3 or not here.any(it => @keeps_pace(it)) { continue }
+      needed = if sizes_failed > 0 and not has_got_through { 2 } else { 1 }
+      if @readings.size < 3 or here.count(it => @keeps_pace(it)) < needed { continue }
       has_got_through = true
     }
 

@@ -71,8 +71,47 @@ test "a reader who misses words in large print is tried in smaller" {
     else => (14_000, 3)
   })
 
-  expect search.sizes_tried() == [93, 93, 59, 59, 37, 24, 24, 30, 30] + List.filled(14, 30)
+  expect search.sizes_tried() == [93, 93, 59, 59, 37, 37, 24, 24, 30, 30] + List.filled(14, 30)
   expect search.recommended?.font_px == 30
+}
+
+test "after a bad start, her best speed doesn't come from print that's too small" {
+  search = run((look, _) => if look.font_px == 93 { (4_000, 2) } else { slows_below(59, look) })
+  expect search.sizes_tried() == [93, 93, 59, 59, 37, 37, 47, 47] + List.filled(14, 59)
+  expect search.recommended?.font_px == 59
+}
+
+test "after a bad start, a size that she reads once well and once badly takes a third reading" {
+  is_third_good = each(true, false)
+  search = run((look, at) => {
+    if at is 0 | 1 | 3 or (at == 4 and not is_third_good) {
+      (4_000, 2)
+    } else {
+      slows_below(24, look)
+    }
+  })
+
+  expect search.sizes_tried()[..7] == [93, 93, 59, 59, 59, 37, if is_third_good { 24 } else { 37 }]
+}
+
+// Each reader has one fast sentence early on. Her next makes the slow ones look like falling away.
+test "a size that she got through doesn't become a bad start when she speeds up" {
+  fast = (3_000, 0)
+  slow = (6_000, 0)
+  missed = (4_000, 2)
+  (start, sizes): (List<(ReadingMs, MissedWords)>, List<Int>) = each(
+    ([fast, slow, slow], [93, 93, 93, 59, 37]),
+    ([fast, missed, missed, slow, slow], [93, 93, 93, 59, 59, 37, 24]),
+  )
+
+  search = run((_, at) => start.get(at) else fast)
+  expect search.sizes_tried()[..sizes.size] == sizes
+}
+
+// README.md gives this limit.
+test "a reader who stumbles at the only size that suits her can get too small a size" {
+  search = run((look, at) => if at < 2 { (4_000, 2) } else { slows_below(93, look) })
+  expect search.recommended?.font_px == 10
 }
 
 test "a reader who fails her first three sizes, but was fluent once, is tried on the way up" {
@@ -102,8 +141,8 @@ test "however her first four sentences go, a steady reader gets a size" (
 
     expect search.recommended is not none
 
-    // Whatever the start, she's then shown two sizes that she's at ease in.
-    if size <= 24 { expect search.recommended?.font_px == size }
+    // Whatever the start, she then has two readings in print that she's at ease in.
+    if size <= 37 { expect search.recommended?.font_px == size }
   }
 }
 
@@ -114,7 +153,7 @@ test "a reader who can't read any print is asked twice at three sizes, and gets 
 
 test "a bad start is over once she has got through a size" {
   search = run((look, _) => (4_000, if look.font_px == 59 { 0 } else { 2 }))
-  expect search.sizes_tried()[..8] == [93, 93, 59, 37, 37, 47, 47, 59]
+  expect search.sizes_tried()[..8] == [93, 93, 59, 59, 37, 37, 47, 47]
   expect search.recommended?.font_px == 59
 }
 

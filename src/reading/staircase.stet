@@ -3,13 +3,17 @@
 // She starts at the largest size, and goes down two sizes at a time until her reading falls away
 // twice at the same one, unless that's only a bad start. From there she goes up one at a time,
 // until she has been fluent twice at the same size. No size takes more than three readings.
-import ./fluency { is_confirmed, Reading, Speed }
+import ./fluency { best_speed, is_confirmed, Reading, Speed }
 import ./look { FontSize, Look }
 
 pub type Move = down(Look) | up(Look) | found(Look) | nothing_fluent
 
 // These give her best speed a footing that one stumble or one slip of the timer can't move.
 const opening_readings = 3
+
+// A bad start leaves her best speed with no footing, so the first size that she gets through has to
+// give it one. Otherwise it could come from print that's already too small.
+const passes_after_bad_start = 2
 
 // One bad reading may be a cough or a hard word.
 const failures_to_leave_size = 2
@@ -46,8 +50,7 @@ pub fn descend(sizes: [FontSize], look: Look, readings: [Reading], best: Speed) 
 
   if has_fallen_away(look, readings, best) {
     if not is_bad_start(look, readings, best) { return climb(sizes, look, readings, best) }
-  } else if readings.size < opening_readings
-      or not readings.any(it => it.look == look and it.keeps_pace(best)) {
+  } else if not has_got_through(look, readings, best) {
     return :down(look)
   }
 
@@ -58,6 +61,26 @@ pub fn descend(sizes: [FontSize], look: Look, readings: [Reading], best: Speed) 
 
 fn has_fallen_away(look: Look, readings: [Reading], best: Speed) -> Bool {
   readings.count(it => it.look == look and not it.keeps_pace(best)) >= failures_to_leave_size
+}
+
+fn has_got_through(look: Look, readings: [Reading], best: Speed) -> Bool {
+  passes = readings.count(it => it.look == look and it.keeps_pace(best))
+  needed = if follows_bad_start(readings) { passes_after_bad_start } else { 1 }
+  readings.size >= opening_readings and passes >= needed
+}
+
+// Whether she has left a size, and only ever by falling away. Each is judged by her best speed as
+// she left it, since a size that she got through can look slow beside later readings.
+fn follows_bad_start(readings: [Reading]) -> Bool {
+  var has_left_a_size = false
+  for at in 1..readings.size {
+    (left, so_far) = (readings[at - 1].look, readings[..at])
+    if readings[at].look == left { continue }
+    if not has_fallen_away(left, so_far, best_speed(so_far)) { return false }
+    has_left_a_size = true
+  }
+
+  has_left_a_size
 }
 
 // Whether `look` is her opening size, or the next after she fell away at that. Nerves can spoil her
