@@ -22,7 +22,7 @@
 //   privacy.stet and the two-worlds tests see that a refusal or a list doesn't give them away.
 // - A library changes another's records. `State.rules` refuses that, whichever route tries.
 // - A helper who has left still gets in. A new password ends every login in the same change, which
-//   accounts.tests tries with races, retries and crashes.
+//   accounts.tests tries with races, retries and crashes. A restore undoes that, as README.md says.
 // - A library's records are kept after it leaves. `State.remove_member` won't compile until it
 //   lists every table.
 

@@ -1,7 +1,8 @@
 // Scenes in which the operator puts back a copy of the data.
 import server/scenarios { TestClient, kill, main_host, power_loss, send_sigterm, start }
 import ./helpers {
-  add_device, add_reader, begin_trial, read_to_end, result_json, sign_up, start_visit, with_server,
+  add_device, add_reader, begin_trial, put_password, read_to_end, result_json, sign_up, start_visit,
+  with_server,
 }
 import ./reading/samples { tablet }
 import ./reading/sentences { supply }
@@ -69,6 +70,21 @@ test "a start after a restore leaves her readings, her open trial and her settin
     restore(back_up())
     expect paths.map(path => library.get(path).body) == before
     expect library.post("{trial}/result", result_json(4_000)).int_at("trials_completed") == 1
+  })
+}
+
+test "a restore brings back the copy's password and logins, until the password is changed again"
+    with scenarios {
+  with_server(() => {
+    elm = sign_up("elm")
+    backup = back_up()
+    expect put_password(elm, "elm password", "three red acorns").status() == 200
+    expect elm.get("/readers").status() == 401
+
+    restore(backup)
+    expect elm.get("/readers").status() == 200
+    expect put_password(elm, "elm password", "three red acorns").status() == 200
+    expect elm.get("/readers").status() == 401
   })
 }
 
