@@ -5,6 +5,7 @@ import error
 import server/http
 import server/private_rows { Private }
 import server/saved_state { Tx }
+import ./reading/menu { Menu }
 import ./reading/visit { Visit }
 import ./state { Device, Reader, State }
 
@@ -49,6 +50,16 @@ pub fn device(state: State, viewer: Viewer, reader_id: Str, id: Str) -> Device {
 
 pub fn visit(state: State, viewer: Viewer, reader_id: Str, id: Str) -> Visit {
   found(viewer, state.visits.get((viewer.library(), reader_id, id)))
+}
+
+pub fn menu(state: State, viewer: Viewer, id: Str) -> Menu {
+  found(viewer, state.menus.get((viewer.library(), id)))
+}
+
+// All of the library's menus with their ids, oldest first.
+pub fn menus(state: State, viewer: Viewer) -> List<(Text, Menu)> {
+  rows = state.menus.all().under(viewer.library()).to_list()
+  rows.map((((_, id), stored)) => (id, found(viewer, stored)))
 }
 
 // All of a reader's devices with their ids, oldest first.

@@ -7,7 +7,7 @@ import server/members
 import server/verbs { Verbs }
 import ./state { database, State }
 
-// The most bytes in a request's body, which is also what limits a password's length.
+// The most bytes in most requests' bodies, which is also what limits a password's length.
 pub const max_body = 4_096
 
 pub fn add_routes(edit router: http.Router<Text>) {

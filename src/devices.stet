@@ -4,8 +4,9 @@ import server/http { Created, Reply, Request, Response, SignedIn }
 import server/private_rows { Private }
 import server/verbs { Verbs }
 import ./access
+import ./name { Name }
 import ./reading/screen { Screen }
-import ./state { database, Device, Name }
+import ./state { database, Device }
 
 pub fn add_routes(edit router: http.Router<Text>) {
   router.write("POST /readers/:reader_id/devices", create)

@@ -2,6 +2,7 @@
 import json
 import server/scenarios { Reply, TestClient, anonymous, as_user }
 import ./main
+import ./reading/menu { Menu }
 import ./reading/screen { Screen }
 
 pub fn with_server(scene: fn()) { scenarios.run(main.main, scene) }
@@ -23,6 +24,11 @@ pub fn put_password(library: TestClient, from: Str, to: Str) -> Reply {
 // Returns the new reader's path.
 pub fn add_reader(library: TestClient, name: Str = "Ada") -> Text {
   "/readers/{library.post("/readers", json.object().put("name", name).finish()).text_at("id")}"
+}
+
+// Returns the new menu's id.
+pub fn add_menu(library: TestClient, menu: Menu) -> Text {
+  library.post("/menus", json.encode(menu)).text_at("id")
 }
 
 pub fn device_json(name: Str, screen: Screen) -> Text {

@@ -40,6 +40,7 @@ import ./access
 import ./accounts
 import ./advice
 import ./devices
+import ./menus
 import ./privacy
 import ./readers
 import ./reading/search { Search }
@@ -67,6 +68,7 @@ claim never uses trials.next_trial except [trials.begin]
 fn add_routes(edit router: http.Router<Text>) {
   accounts.add_routes(edit router)
   readers.add_routes(edit router)
+  menus.add_routes(edit router)
   devices.add_routes(edit router)
   visits.add_routes(edit router)
   trials.add_routes(edit router)

@@ -5,10 +5,11 @@ import server/request_search
 import server/scenarios { TestClient, anonymous, as_user, day, send_unlogged, stored_rows, wait }
 import server/two_worlds
 import ./helpers {
-  add_device, add_reader, begin_trial, log_in, put_password, read_to_end, result_json, sign_up,
-  start_visit, with_server,
+  add_device, add_menu, add_reader, begin_trial, log_in, put_password, read_to_end, result_json,
+  sign_up, start_visit, with_server,
 }
-import ./reading/samples { tablet }
+import ./reading/menu { Menu }
+import ./reading/samples { inky, tablet }
 
 fn set_up_library(name: Str) -> Customer {
   // The tests can't guess a password, so this shows them how one is changed and an account closed.
@@ -17,6 +18,9 @@ fn set_up_library(name: Str) -> Customer {
   _ = changed.call("DELETE", "/me", json.object().put("password", password).finish())
 
   (library, spare) = (sign_up(name), log_in(name))
+  menu = Menu { ..inky, name }
+  menu_id = add_menu(library, menu)
+  _ = library.put("/menus/{menu_id}", json.encode(menu))
   reader = add_reader(library, name)
   device = add_device(library, reader, tablet, name)
   for _ in 0..2 {
@@ -131,13 +135,14 @@ test "closing an account erases its records, and nobody else's" with scenarios {
   with_server(() => {
     (elm, oak) = (sign_up("elm"), sign_up("oak"))
     visits = [elm, oak].map(library => {
+      _ = add_menu(library, inky)
       reader = add_reader(library)
       start_visit(library, reader, add_device(library, reader, tablet))
     })
 
     expect elm.call("DELETE", "/me", `{"password":"elm password"}`).status() == 204
     wait(1m)
-    for name in ["readers", "devices", "visits"] { expect stored_rows(name).size == 1 }
+    for name in ["readers", "devices", "visits", "menus"] { expect stored_rows(name).size == 1 }
     expect oak.get(visits[1]).status() == 200
   })
 }

@@ -1,10 +1,11 @@
-// Proves that looking up a reader, a device or a visit by its id says nothing of another library's
-// records, whether it's found or refused. Nothing calls this code.
+// Proves that looking up a reader, a device, a visit or a menu by its id says nothing of another
+// library's records, whether it's found or refused. Nothing calls this code.
 //
 // The prover can't compare two walks over a table, so lists are left to the two-worlds tests.
 import error
 import server/private_rows { Private }
 import ./access { Viewer }
+import ./reading/menu { Menu }
 import ./reading/visit { Visit }
 import ./state { Device, Reader, State }
 
@@ -12,20 +13,23 @@ pub type Lookup =
   | reader(id: Text)
   | device(reader_id: Text, id: Text)
   | visit(reader_id: Text, id: Text)
+  | menu(id: Text)
 
 // A row that's saved, or removed if it's none, and its key without the library's part.
 pub type Edit =
   | reader(id: Text, row: Private<Reader>?)
   | device(reader_id: Text, id: Text, row: Private<Device>?)
   | visit(reader_id: Text, id: Text, row: Private<Visit>?)
+  | menu(id: Text, row: Private<Menu>?)
 
-type Outcome = reader(Reader) | device(Device) | visit(Visit) | refused(error.Error)
+type Outcome = reader(Reader) | device(Device) | visit(Visit) | menu(Menu) | refused(error.Error)
 
 fn look_up(state: State, viewer: Viewer, lookup: Lookup) -> Outcome {
   match lookup {
     :reader(id) => :reader(access.reader(state, viewer, id))
     :device(reader_id, id) => :device(access.device(state, viewer, reader_id, id))
     :visit(reader_id, id) => :visit(access.visit(state, viewer, reader_id, id))
+    :menu(id) => :menu(access.menu(state, viewer, id))
   }
 }
 
@@ -41,6 +45,8 @@ fn apply(edit state: State, library: Str, change: Edit) {
     :device(reader_id, id, none) => state.devices.remove((library, reader_id, id))
     :visit(reader_id, id, some(row)) => state.visits.put((library, reader_id, id), row)
     :visit(reader_id, id, none) => state.visits.remove((library, reader_id, id))
+    :menu(id, some(row)) => state.menus.put((library, id), row)
+    :menu(id, none) => state.menus.remove((library, id))
   }
 }
 

@@ -4,9 +4,10 @@ import server/http { Created, Reply, Request, Response, SignedIn }
 import server/private_rows { Private }
 import server/verbs { Verbs }
 import ./access
+import ./name { Name }
 import ./paging { Paging }
 import ./reading/sentences { Deck }
-import ./state { database, Name, Reader }
+import ./state { database, Reader }
 
 pub fn add_routes(edit router: http.Router<Text>) {
   router.write("POST /readers", create)

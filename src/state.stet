@@ -3,6 +3,8 @@
 import server/private_rows { Private }
 import server/saved_state { Tx }
 import server/store
+import ./name { Name }
+import ./reading/menu { Menu }
 import ./reading/screen { Screen }
 import ./reading/sentences { Deck, Restores }
 import ./reading/visit { Visit }
@@ -11,10 +13,8 @@ import ./reading/visit { Visit }
 const max_readers = 10_000
 const max_devices = 30_000
 const max_visits = 30_000
+const max_menus = 200
 const max_devices_for_reader = 50
-
-pub type Name = Text
-  where 1 <= it.char_count() <= 100 and not it.is_blank(), "must have 1 to 100 characters"
 
 pub data Reader { name: Name, deck: Deck }
 pub data Device { name: Name, screen: Screen }
@@ -25,6 +25,7 @@ pub type State {
   pub readers: store.Table<(Text, Text), Private<Reader>> = store.Table(),
   pub devices: store.Table<(Text, Text, Text), Private<Device>> = store.Table(),
   pub visits: store.Table<(Text, Text, Text), Private<Visit>> = store.Table(),
+  pub menus: store.Table<(Text, Text), Private<Menu>> = store.Table(),
   pub readonly restores: Restores = 0,
 }
 
@@ -47,12 +48,14 @@ pub fn State.remove_member(edit self, edit tx: Tx, _member_id: Str) {
   claim @readers.count_under(old tx.user_id) == 0
   claim @devices.count_under(old tx.user_id) == 0
   claim @visits.count_under(old tx.user_id) == 0
+  claim @menus.count_under(old tx.user_id) == 0
 
   // A new table won't compile until it's listed here.
-  State { readers: _, devices: _, visits: _, restores: _ } = self
+  State { readers: _, devices: _, visits: _, menus: _, restores: _ } = self
   _ = @readers.remove_range(:under(tx.user_id))
   _ = @devices.remove_range(:under(tx.user_id))
   _ = @visits.remove_range(:under(tx.user_id))
+  _ = @menus.remove_range(:under(tx.user_id))
 }
 
 pub State is saved_state.Stored {
@@ -61,7 +64,7 @@ pub State is saved_state.Stored {
   // This runs after every change. If a rule is broken, nothing is saved.
   fn rules(before: State, after: State, edit tx: Tx) {
     // A new table won't compile until it's listed here.
-    State { readers, devices, visits, restores } = after
+    State { readers, devices, visits, menus, restores } = after
     library = copy tx.user_id
 
     // A rule has to look inside rows, and only those that the library owns can pass the rules
@@ -130,6 +133,10 @@ pub State is saved_state.Stored {
     kept_own_visits = tx.keeps_rule("a library changes only its own visits", own_visits)
     proved require kept_own_visits
 
+    own_menus = menus.all_changes(before.menus, (key, _, row) => may_save(library, key.0, row))
+    kept_own_menus = tx.keeps_rule("a library changes only its own menus", own_menus)
+    proved require kept_own_menus
+
     devices_have_readers = devices.all_changes(before.devices, ((owner, reader_id, _), _, row) => {
       row is none or readers.has((owner, reader_id))
     })
@@ -169,6 +176,12 @@ pub State is saved_state.Stored {
       "a library's visits are within its quota",
       visits.count_under(library) <= max_visits,
       message: "This library has too many visits.",
+    )
+
+    tx.guard_rule(
+      "a library's menus are within its quota",
+      menus.count_under(library) <= max_menus,
+      message: "This library has too many menus.",
     )
 
     if not tx.skips_proof {

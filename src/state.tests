@@ -2,7 +2,7 @@
 // would notice if a rule were weakened or removed.
 import ./reading/fluency { ReadingMs }
 import ./reading/look { Colors }
-import ./reading/samples { tablet }
+import ./reading/samples { inky, tablet }
 import ./reading/search { Search }
 import ./reading/sentences { SentenceNumber }
 
@@ -32,6 +32,10 @@ fn add_reader(edit state: State, library: Str, number: Int) {
 fn add_device(edit state: State, library: Str, reader_number: Int, number: Int) {
   device = Device { name: "tablet", screen: tablet }
   state.devices.put((library, "{reader_number}", "{number}"), Private(library, device))
+}
+
+fn add_menu(edit state: State, library: Str) {
+  state.menus.put((library, "inky"), Private(library, inky))
 }
 
 fn new_visit() -> Visit {
@@ -107,6 +111,12 @@ test "a device or a visit can't be saved for another library to read" {
 test "a library has at most 30,000 visits" {
   expect is_allowed("elm", state => for i in 0..30_000 { add_visit(edit state, "elm", 0, i) })
   expect not is_allowed("elm", state => for i in 0..30_001 { add_visit(edit state, "elm", 0, i) })
+}
+
+test "a library changes only its own menus" {
+  expect is_allowed("elm", state => add_menu(edit state, "elm"))
+  expect not is_allowed("oak", state => add_menu(edit state, "elm"))
+  expect not is_allowed("elm", state => state.menus.put(("elm", "inky"), Private("oak", inky)))
 }
 
 test "a reader's deck never goes back" {
@@ -259,10 +269,12 @@ test "a closed library's records are deleted, and nobody else's are" {
     add_reader(edit state, library, 0)
     add_device(edit state, library, 0, 0)
     add_visit(edit state, library, 0, 0)
+    add_menu(edit state, library)
   }
 
   state.remove_member(edit tx, "elm")
   expect state.readers.all().keys() == [("oak", "0")]
   expect state.devices.all().keys() == [("oak", "0", "0")]
   expect state.visits.all().keys() == [("oak", "0", "0")]
+  expect state.menus.all().keys() == [("oak", "inky")]
 }
