@@ -3,10 +3,10 @@ import json { Json }
 import server/http { Created, Reply, Request, Response, SignedIn }
 import server/private_rows { Private }
 import server/verbs { Verbs }
-import ./access
+import ./access { Viewer }
 import ./name { Name }
 import ./reading/screen { Screen }
-import ./state { database, Device }
+import ./state { database, Device, State }
 
 pub fn add_routes(edit router: http.Router<Text>) {
   router.write("POST /readers/:reader_id/devices", create)
@@ -15,19 +15,26 @@ pub fn add_routes(edit router: http.Router<Text>) {
   router.write("DELETE /readers/:reader_id/devices/:id", delete)
 }
 
-data NewDevice is Json { name: Name, screen: Screen }
-data DeviceResponse is Json { id: Text, name: Text, screen: Screen }
+data NewDevice is Json { name: Name, screen: Screen, menu_id: Text? }
+data DeviceResponse is Json { id: Text, name: Text, screen: Screen, menu_id: Text? }
 data DevicesResponse is Json { devices: List<DeviceResponse> }
 
 fn describe(id: Str, device: Device) -> DeviceResponse {
-  DeviceResponse { id, name: device.name, screen: device.screen }
+  DeviceResponse { id, name: device.name, screen: device.screen, menu_id: device.menu_id }
+}
+
+// Fails unless the menu, if there is one, is the viewer's.
+fn device_from(state: State, viewer: Viewer, new: NewDevice) -> Device {
+  if new.menu_id is some(id) { _ = access.menu(state, viewer, id) }
+  Device { name: new.name, screen: new.screen, menu_id: new.menu_id }
 }
 
 fn create(caller: SignedIn<Text>, request: Request, reader_id: Str, new: NewDevice) -> Response {
   database.write(request, caller, (state, tx) => {
-    _ = access.reader(state, access.writer_for(tx), reader_id)
+    viewer = access.writer_for(tx)
+    _ = access.reader(state, viewer, reader_id)
     id = tx.new_id()
-    device = Device { name: new.name, screen: new.screen }
+    device = device_from(state, viewer, new)
     state.devices.insert((tx.user_id, reader_id, id), Private(tx.user_id, device))
     Created(describe(id, device)).respond()
   })
@@ -48,8 +55,9 @@ fn update(
   new: NewDevice,
 ) -> Response {
   database.write(request, caller, (state, tx) => {
-    _ = access.device(state, access.writer_for(tx), reader_id, id)
-    device = Device { name: new.name, screen: new.screen }
+    viewer = access.writer_for(tx)
+    _ = access.device(state, viewer, reader_id, id)
+    device = device_from(state, viewer, new)
     state.devices.put((tx.user_id, reader_id, id), Private(tx.user_id, device))
     http.json_of(200, describe(id, device))
   })

@@ -31,13 +31,21 @@ pub fn add_menu(library: TestClient, menu: Menu) -> Text {
   library.post("/menus", json.encode(menu)).text_at("id")
 }
 
-pub fn device_json(name: Str, screen: Screen) -> Text {
-  json.object().put("name", name).put("screen", screen).finish()
+data DeviceBody is json.Json { name: Text, screen: Screen, menu_id: Text? }
+
+pub fn device_json(name: Str, screen: Screen, menu_id: Str? = none) -> Text {
+  json.encode(DeviceBody { name, screen, menu_id })
 }
 
 // Returns the new device's id.
-pub fn add_device(library: TestClient, reader: Str, screen: Screen, name: Str = "tablet") -> Text {
-  library.post("{reader}/devices", device_json(name, screen)).text_at("id")
+pub fn add_device(
+  library: TestClient,
+  reader: Str,
+  screen: Screen,
+  name: Str = "tablet",
+  menu_id: Str? = none,
+) -> Text {
+  library.post("{reader}/devices", device_json(name, screen, menu_id)).text_at("id")
 }
 
 pub fn visit_json(device_id: Str) -> Text { json.object().put("device_id", device_id).finish() }

@@ -22,7 +22,7 @@ fn set_up_library(name: Str) -> Customer {
   menu_id = add_menu(library, menu)
   _ = library.put("/menus/{menu_id}", json.encode(menu))
   reader = add_reader(library, name)
-  device = add_device(library, reader, tablet, name)
+  device = add_device(library, reader, tablet, name, menu_id)
   for _ in 0..2 {
     _ = read_to_end(library, start_visit(library, reader, device), 93)
   }
@@ -53,13 +53,15 @@ fn sign_up_outsider() -> TestClient {
 }
 
 // The outsiders try each id and word of the scene in each part of each path, so it has to be short.
-test "nobody else can tell that a library has a reader, or that she has visited" with scenarios {
+test "nobody else can tell that a library has a menu or a reader, or that she has visited"
+    with scenarios {
   set_time_limit(5m)
   two_worlds.run(with_server, worlds => {
     (elm, oak) = (sign_up("elm"), sign_up_outsider())
     _ = worlds.secretly(owner: elm, outsiders: [oak, anonymous()], () => {
       ada = add_reader(elm)
-      begin_trial(elm, start_visit(elm, ada, add_device(elm, ada, tablet))).1
+      device = add_device(elm, ada, tablet, menu_id: add_menu(elm, inky))
+      begin_trial(elm, start_visit(elm, ada, device)).1
     })
   })
 }
@@ -135,9 +137,8 @@ test "closing an account erases its records, and nobody else's" with scenarios {
   with_server(() => {
     (elm, oak) = (sign_up("elm"), sign_up("oak"))
     visits = [elm, oak].map(library => {
-      _ = add_menu(library, inky)
-      reader = add_reader(library)
-      start_visit(library, reader, add_device(library, reader, tablet))
+      (reader, menu_id) = (add_reader(library), add_menu(library, inky))
+      start_visit(library, reader, add_device(library, reader, tablet, menu_id: menu_id))
     })
 
     expect elm.call("DELETE", "/me", `{"password":"elm password"}`).status() == 204

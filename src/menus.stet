@@ -1,4 +1,5 @@
 // The routes for a library's menus.
+import error
 import format { Flat }
 import json { Json }
 import server/http { Created, Reply, Request, Response, SignedIn }
@@ -55,6 +56,10 @@ fn update(caller: SignedIn<Text>, request: Request, id: Str, menu: Menu) -> Resp
 fn delete(caller: SignedIn<Text>, request: Request, id: Str) -> Response {
   database.write(request, caller, (state, tx) => {
     _ = access.menu(state, access.writer_for(tx), id)
+    if state.is_menu_in_use(tx.user_id, id) {
+      fail error.conflict("A device still uses this menu.", code: "menu_in_use")
+    }
+
     state.menus.remove((tx.user_id, id))
     http.empty(204)
   })

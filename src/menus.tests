@@ -1,6 +1,7 @@
+import tasks
 import server/scenarios { kill, start }
-import ./helpers { add_menu, sign_up, with_server }
-import ./reading/samples { inky }
+import ./helpers { add_device, add_menu, add_reader, device_json, sign_up, with_server }
+import ./reading/samples { inky, tablet }
 
 const sizes = `[{"label":"L","font_px":100},{"label":"S","font_px":60},{"label":"M","font_px":77}]`
 
@@ -124,5 +125,48 @@ test "a library has at most 200 menus" with scenarios {
 
     listed = elm.get("/menus")
     expect listed.int_at("menus.size") == 200 and listed.text_at("menus.199.id") == ids[199]
+  })
+}
+
+type Release = take_menu_off | change_menu | delete_device | delete_reader
+
+test "a menu can't be deleted until no device uses it" with scenarios {
+  release = each(Release.all)
+  with_server(() => {
+    elm = sign_up("elm")
+    (id, other) = (add_menu(elm, inky), add_menu(elm, inky))
+    readers = [add_reader(elm), add_reader(elm, "Bea")]
+    devices = readers.map(it => "{it}/devices/{add_device(elm, it, tablet, menu_id: id)}")
+    kill()
+    start([])
+
+    for at, device in devices {
+      refused = elm.delete("/menus/{id}")
+      expect refused.status() == 409 and refused.text_at("error") == "menu_in_use"
+      _ = match release {
+        :take_menu_off => elm.put(device, device_json("tablet", tablet))
+        :change_menu => elm.put(device, device_json("tablet", tablet, other))
+        :delete_device => elm.delete(device)
+        :delete_reader => elm.delete(readers[at])
+      }
+    }
+
+    expect elm.delete("/menus/{id}").status() == 204
+  })
+}
+
+test "whatever fails, a menu isn't both deleted and given to a device" with scenarios {
+  with_server(() => {
+    elm = sign_up("elm")
+    (ada, id) = (add_reader(elm), add_menu(elm, inky))
+    replies = simulate(() => tasks.map_index(2, i => {
+      if i == 0 { return elm.delete("/menus/{id}") }
+      elm.post("{ada}/devices", device_json("tablet", tablet, id))
+    }))
+
+    (menus, devices) = (elm.get("/menus"), elm.get("{ada}/devices"))
+    expect devices.int_at("devices.size") <= menus.int_at("menus.size")
+    if replies[0].end is :status(204) { expect menus.int_at("menus.size") == 0 }
+    if replies[1].end is :status(201) { expect devices.text_at("devices.0.menu_id") == id }
   })
 }

@@ -17,13 +17,23 @@ const max_menus = 200
 const max_devices_for_reader = 50
 
 pub data Reader { name: Name, deck: Deck }
-pub data Device { name: Name, screen: Screen }
+pub data Device { name: Name, screen: Screen, menu_id: Text? = none }
+
+// Finds devices by the key of their menu.
+pub data DeviceIndexes { menu: store.Index<(Text, Text)> }
+
+pub DeviceIndexes is store.Indexes<(Text, Text, Text), Private<Device>> {
+  fn add_keys(edit self, key: (Text, Text, Text), stored: Private<Device>) {
+    if stored.read_for_index(@menu).menu_id is some(id) { @menu.add((key.0, id)) }
+  }
+}
 
 // Every key begins with the id of the library's account, and ends with the row's own id. A key of
 // three parts has the reader's id in the middle.
 pub type State {
   pub readers: store.Table<(Text, Text), Private<Reader>> = store.Table(),
-  pub devices: store.Table<(Text, Text, Text), Private<Device>> = store.Table(),
+  pub devices: store.Table<(Text, Text, Text), Private<Device>, store.InMemory, DeviceIndexes> =
+    store.Table(),
   pub visits: store.Table<(Text, Text, Text), Private<Visit>> = store.Table(),
   pub menus: store.Table<(Text, Text), Private<Menu>> = store.Table(),
   pub readonly restores: Restores = 0,
@@ -42,6 +52,10 @@ pub fn State.count_restore(edit self) {
 
 // A reader's deck, less what restores have skipped. Her saved one may be behind.
 pub fn State.deck_of(self, reader: Reader) -> Deck { reader.deck.as_of(@restores) }
+
+pub fn State.is_menu_in_use(self, library: Str, id: Str) -> Bool {
+  @devices.count_by(it => it.menu, (library, id)) > 0
+}
 
 // Deletes the records of a library that has closed its account. The change is made as that library.
 pub fn State.remove_member(edit self, edit tx: Tx, _member_id: Str) {
@@ -155,6 +169,21 @@ pub State is saved_state.Stored {
 
     kept_nothing_left = tx.keeps_rule("a removed reader leaves no device or visit", nothing_left)
     proved require kept_nothing_left
+
+    menus_exist = devices.all_changes(before.devices, ((owner, _, _), _, row) => {
+      id = row?.read(pass)?.menu_id else return true
+      menus.has((owner, id))
+    })
+
+    kept_menus_exist = tx.keeps_rule("a device's menu is one of its library's", menus_exist)
+    proved require kept_menus_exist
+
+    used_menus_stay = menus.all_changes(before.menus, ((owner, id), _, row) => {
+      row is not none or not after.is_menu_in_use(owner, id)
+    })
+
+    kept_used_menus_stay = tx.keeps_rule("a menu that's in use isn't removed", used_menus_stay)
+    proved require kept_used_menus_stay
 
     tx.guard_rule(
       "a library's readers are within its quota",

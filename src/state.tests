@@ -119,6 +119,35 @@ test "a library changes only its own menus" {
   expect not is_allowed("elm", state => state.menus.put(("elm", "inky"), Private("oak", inky)))
 }
 
+fn add_device_with_menu(edit state: State, library: Str) {
+  device = Device { name: "tablet", screen: tablet, menu_id: "inky" }
+  state.devices.put((library, "0", "0"), Private(library, device))
+}
+
+test "a device's menu is one of its library's" {
+  owner = each("elm", "oak")
+  var before = State {}, tx = saved_state.fake_tx("elm", Moment.epoch())
+  add_reader(edit before, "elm", 0)
+  add_menu(edit before, owner)
+
+  var after = copy before
+  add_device_with_menu(edit after, "elm")
+  saved_state.run_rules(before, after, edit tx)
+  expect (tx.broken_rule is none) == (owner == "elm")
+}
+
+test "a menu is removed only if none of its library's devices uses it" {
+  user = each("elm", "oak")
+  var before = State {}, tx = saved_state.fake_tx("elm", Moment.epoch())
+  for library in ["elm", "oak"] { add_menu(edit before, library) }
+  add_device_with_menu(edit before, user)
+
+  var after = copy before
+  after.menus.remove(("elm", "inky"))
+  saved_state.run_rules(before, after, edit tx)
+  expect (tx.broken_rule is none) == (user == "oak")
+}
+
 test "a reader's deck never goes back" {
   expect is_allowed("elm", state => state.readers.put(("elm", "0"), Private("elm", ada_after(2))))
   expect not is_allowed("elm", state => state.readers.put(("elm", "0"), Private("elm", ada())))
