@@ -55,6 +55,13 @@ pub fn winner(current: Look, readings: [Reading], best: Speed) -> Look {
   if is_clear { fastest } else { current }
 }
 
+// Whether her average speed in `look` is above that in `other`. It's multiplied out, so that
+// neither average is rounded.
+pub fn is_faster(look: Look, other: Look, readings: [Reading]) -> Bool {
+  total_speed(look, readings) * readings.count(it => it.look == other)
+    > total_speed(other, readings) * readings.count(it => it.look == look)
+}
+
 fn total_speed(look: Look, readings: [Reading]) -> Int {
   readings.sum(reading => if reading.look == look { reading.speed() } else { 0 })
 }

@@ -1,7 +1,7 @@
 // What one kind of device lets a reader pick from. A label is what the device calls an entry.
 import json { Json }
 import /src/name { Name }
-import ./look { Colors, Spacing }
+import ./look { Colors, Look, Spacing }
 
 pub type MenuFontSize = Int where 1 <= it <= 10_000
 
@@ -25,6 +25,19 @@ pub type Schemes = List<SchemeEntry>
 pub data Menu { name: Name, sizes: Sizes, spacings: Spacings, schemes: Schemes }
 
 pub Menu is Json
+
+pub fn Menu.spacing_for(self, look: Look) -> SpacingEntry? {
+  @spacings.first_where(entry => entry.spacing == look.spacing)
+}
+
+pub fn Menu.scheme_for(self, look: Look) -> SchemeEntry? {
+  @schemes.first_where(entry => entry.colors == look.colors)
+}
+
+// Whether it has both the spacing and the colors of `look`.
+pub fn Menu.has_pair(self, look: Look) -> Bool {
+  @spacing_for(look) is not none and @scheme_for(look) is not none
+}
 
 // Each entry is a label and a value.
 fn has_no_repeats(entries: [(Name, Int)]) -> Bool {

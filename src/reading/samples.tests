@@ -1,9 +1,12 @@
 // Sample values for tests.
+import ./fluency { MissedWords, ReadingMs }
+import ./look { Look }
 import ./menu { Menu, SchemeEntry, SizeEntry, SpacingEntry }
 import ./screen { Screen }
 
 pub const tablet = Screen { width_mm: 200, width_px: 1000, height_px: 750, distance_mm: 400 }
 pub const phone = Screen { width_mm: 65, width_px: 390, height_px: 844, distance_mm: 300 }
+pub const e_reader = Screen { width_mm: 91, width_px: 1072, height_px: 1448, distance_mm: 350 }
 
 pub const tight = SpacingEntry { label: "Tight", spacing: :normal }
 pub const loose = SpacingEntry { label: "Loose", spacing: :wide }
@@ -19,4 +22,16 @@ pub const inky = Menu {
   ],
   spacings: [tight, loose],
   schemes: [light, dark],
+}
+
+// How Ada reads on the tablet. She's recommended 37 pixels, `wide` and `yellow_on_black`.
+pub fn ada_reads(look: Look) -> (ReadingMs, MissedWords) {
+  if look.font_px < 37 { return (14_000, 3) }
+  if look.spacing is not :wide { return (4_000, 0) }
+  match look.colors {
+    :black_on_white => (3_750, 0)
+    :white_on_black => (3_500, 0)
+    :yellow_on_black => (3_000, 0)
+    :brown_on_cream => (2_500, 2)
+  }
 }

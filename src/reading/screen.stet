@@ -70,3 +70,12 @@ pub fn convert(pixels: Pixels, from: Screen, to: Screen) -> Int {
     to.width_mm * from.width_px * from.distance_mm
   )
 }
+
+// The greatest whole distance from which `pixels` on `screen` look as large as `other_pixels` do on
+// `other`. It may be too close to hold a screen, or even 0.
+pub fn farthest_mm(pixels: Pixels, screen: Screen, other_pixels: Pixels, other: Screen) -> Int {
+  require other_pixels > 0
+
+  pixels * screen.width_mm * other.width_px * other.distance_mm
+    / (other_pixels * other.width_mm * screen.width_px)
+}
