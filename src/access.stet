@@ -56,6 +56,11 @@ pub fn menu(state: State, viewer: Viewer, id: Str) -> Menu {
   found(viewer, state.menus.get((viewer.library(), id)))
 }
 
+// The menu of one of the viewer's devices, if it has one.
+pub fn menu_of(state: State, viewer: Viewer, device: Device) -> Menu? {
+  menu(state, viewer, try device.menu_id) catch _ { panic("a menu that's in use isn't removed") }
+}
+
 // All of the library's menus with their ids, oldest first.
 pub fn menus(state: State, viewer: Viewer) -> List<(Text, Menu)> {
   rows = state.menus.all().under(viewer.library()).to_list()

@@ -4,7 +4,9 @@ import json { Json }
 import server/http { Request, SignedIn }
 import server/verbs { Verbs }
 import ./access { saved_device, saved_visit, Viewer }
+import ./reading/choice { Choice, choose }
 import ./reading/print { Print }
+import ./reading/screen { Millimeters }
 import ./reading/search { leaves_standing_is_transitive, Search }
 import ./reading/trend { SizeChange }
 import ./reading/visit { Visit }
@@ -17,7 +19,18 @@ pub fn add_routes(edit router: http.Router<Text>) {
 }
 
 data WhichVisit is http.Query { visit_id: Text? }
-data DeviceSettings { id: Text, name: Text, print: Print }
+type Problem = no_fluent_look | sizes_too_small
+
+// A device with a menu has either a choice or a problem, and any other has neither.
+data DeviceSettings {
+  id: Text,
+  name: Text,
+  print: Print,
+  choice: Choice? = none,
+  problem: Problem? = none,
+  hold_within_mm: Millimeters? = none,
+}
+
 data SettingsResponse is Json { visit: VisitResponse, devices: List<DeviceSettings> }
 
 fn show_settings(
@@ -75,7 +88,7 @@ fn her_settings(state: State, viewer: Viewer, reader_id: Str, wanted: Text?) -> 
 
   SettingsResponse {
     visit: visits.describe(id, visit),
-    devices: settings_for(visit.search, devices),
+    devices: settings_for(state, viewer, visit.search, devices),
   }
 }
 
@@ -146,18 +159,42 @@ fn source_of_settings(state: State, viewer: Viewer, reader_id: Str) -> (Text, Vi
   source else fail not_tested()
 }
 
-fn settings_for(search: Search, devices: [(Text, Device)]) -> List<DeviceSettings> {
+fn settings_for(
+  state: State,
+  viewer: Viewer,
+  search: Search,
+  devices: [(Text, Device)],
+) -> List<DeviceSettings> {
   proved require search.recommended is not none
   claim result.size == devices.size
   claim every i, (id, device) in devices {
     result[i].id == id and search.was_fluent_in(result[i].print, device.screen)
   }
 
-  devices.map(((id, device)) => DeviceSettings {
-    id,
-    name: device.name,
-    print: search.recommended_print(device.screen) else panic("she has a size"),
-  })
+  devices.map(((id, device)) => device_settings(state, viewer, search, id, device))
+}
+
+fn device_settings(
+  state: State,
+  viewer: Viewer,
+  search: Search,
+  id: Str,
+  device: Device,
+) -> DeviceSettings {
+  proved require search.recommended is not none
+
+  print = search.recommended_print(device.screen) else panic("she has a size")
+  plain = DeviceSettings { id, name: device.name, print }
+  menu = access.menu_of(state, viewer, device) else return plain
+  match choose(search, menu, device.screen) {
+    :choice(choice) => DeviceSettings { ..plain, choice }
+    :no_fluent_look => DeviceSettings { ..plain, problem: :no_fluent_look }
+    :sizes_too_small(hold_within_mm) => DeviceSettings {
+      ..plain,
+      problem: :sizes_too_small,
+      hold_within_mm,
+    }
+  }
 }
 
 data WhichVisits is http.Query { earlier: Text?, later: Text? }

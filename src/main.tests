@@ -102,10 +102,12 @@ test "a library's own lists and settings don't depend on another's records" with
   two_worlds.run(with_server, worlds => {
     (elm, oak) = (sign_up("elm"), sign_up_outsider())
     bea = add_reader(oak)
-    read_off_the_record(oak, start_visit(oak, bea, add_device(oak, bea, tablet)), 93)
+    device = add_device(oak, bea, tablet, menu_id: add_menu(oak, inky))
+    read_off_the_record(oak, start_visit(oak, bea, device), 93)
     _ = worlds.secretly(owner: elm, outsiders: [oak], () => {
-      ada = add_reader(elm)
-      read_off_the_record(elm, start_visit(elm, ada, add_device(elm, ada, tablet)), 74)
+      (ada, menu_id) = (add_reader(elm), add_menu(elm, Menu { ..inky, name: "Aloe" }))
+      on_tablet = add_device(elm, ada, tablet, menu_id: menu_id)
+      read_off_the_record(elm, start_visit(elm, ada, on_tablet), 74)
       elm.get("{ada}/settings")
     })
 
