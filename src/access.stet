@@ -95,6 +95,10 @@ pub spec fn saved_device(state: State, viewer: Viewer, reader_id: Str, id: Str) 
   open(viewer, try state.devices.row((viewer.library(), reader_id, id)))
 }
 
+pub spec fn saved_menu(state: State, viewer: Viewer, id: Str) -> Menu? {
+  open(viewer, try state.menus.row((viewer.library(), id)))
+}
+
 pub spec fn saved_visit(state: State, viewer: Viewer, reader_id: Str, id: Str) -> Visit? {
   open(viewer, try state.visits.row((viewer.library(), reader_id, id)))
 }

@@ -3,8 +3,8 @@ import error
 import json { Json }
 import server/http { Request, SignedIn }
 import server/verbs { Verbs }
-import ./access { saved_device, saved_visit, Viewer }
-import ./reading/choice { Choice, choose }
+import ./access { saved_device, saved_menu, saved_visit, Viewer }
+import ./reading/choice { Choice, choose, has_fluent_pair, has_large_size }
 import ./reading/print { Print }
 import ./reading/screen { Millimeters }
 import ./reading/search { leaves_standing_is_transitive, Search }
@@ -54,6 +54,15 @@ fn her_settings(state: State, viewer: Viewer, reader_id: Str, wanted: Text?) -> 
       }
   }
 
+  // What she's told to pick is from that visit too, and from that device's menu as it is now.
+  claim if succeeds {
+    saved_visit(state, viewer, reader_id, result.visit.id) is some(visit)
+      and every told in result.devices {
+        saved_device(state, viewer, reader_id, told.id) is some(device)
+          and told.follows_menu(state, viewer, visit.search, device)
+      }
+  }
+
   // No device is left out.
   claim if succeeds {
     every id: Text {
@@ -89,6 +98,26 @@ fn her_settings(state: State, viewer: Viewer, reader_id: Str, wanted: Text?) -> 
   SettingsResponse {
     visit: visits.describe(id, visit),
     devices: settings_for(state, viewer, visit.search, devices),
+  }
+}
+
+// Whether a device with a menu has a choice that suits her whenever there is one, and else a
+// problem.
+spec fn DeviceSettings.follows_menu(
+  self,
+  state: State,
+  viewer: Viewer,
+  search: Search,
+  device: Device,
+) -> Bool {
+  menu_id = device.menu_id else return @choice is none and @problem is none
+  menu = saved_menu(state, viewer, menu_id) else return false
+  if not has_fluent_pair(search, menu) {
+    @choice is none and @problem == :no_fluent_look
+  } else if not has_large_size(search, menu, device.screen) {
+    @choice is none and @problem == :sizes_too_small
+  } else {
+    @problem is none and @choice is some(choice) and choice.suits(search, menu, device.screen)
   }
 }
 
@@ -168,7 +197,9 @@ fn settings_for(
   proved require search.recommended is not none
   claim result.size == devices.size
   claim every i, (id, device) in devices {
-    result[i].id == id and search.was_fluent_in(result[i].print, device.screen)
+    result[i].id == id
+      and search.was_fluent_in(result[i].print, device.screen)
+      and result[i].follows_menu(state, viewer, search, device)
   }
 
   devices.map(((id, device)) => device_settings(state, viewer, search, id, device))
@@ -182,6 +213,8 @@ fn device_settings(
   device: Device,
 ) -> DeviceSettings {
   proved require search.recommended is not none
+  claim result.id == id and search.was_fluent_in(result.print, device.screen)
+  claim result.follows_menu(state, viewer, search, device)
 
   print = search.recommended_print(device.screen) else panic("she has a size")
   plain = DeviceSettings { id, name: device.name, print }

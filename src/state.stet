@@ -63,6 +63,7 @@ pub fn State.remove_member(edit self, edit tx: Tx, _member_id: Str) {
   claim @devices.count_under(old tx.user_id) == 0
   claim @visits.count_under(old tx.user_id) == 0
   claim @menus.count_under(old tx.user_id) == 0
+  claim every id: Text { not @is_menu_in_use(old tx.user_id, id) }
 
   // A new table won't compile until it's listed here.
   State { readers: _, devices: _, visits: _, menus: _, restores: _ } = self

@@ -75,6 +75,10 @@ pub fn convert(pixels: Pixels, from: Screen, to: Screen) -> Int {
 // `other`. It may be too close to hold a screen, or even 0.
 pub fn farthest_mm(pixels: Pixels, screen: Screen, other_pixels: Pixels, other: Screen) -> Int {
   require other_pixels > 0
+  claim every distance_mm: Millimeters {
+    looks_as_large(pixels, Screen { ..screen, distance_mm }, other_pixels, other)
+      == (distance_mm <= result)
+  }
 
   pixels * screen.width_mm * other.width_px * other.distance_mm
     / (other_pixels * other.width_mm * screen.width_px)
