@@ -1,5 +1,5 @@
 // What a reader should pick from a device's menu, or why it has nothing for her.
-import ./comparison { is_faster }
+import ./comparison { beats_the_rest, has_higher_average, is_faster }
 import ./fluency { is_confirmed }
 import ./look { Colors, Look, Spacing }
 import ./menu { Menu, SchemeEntry, SizeEntry, SpacingEntry }
@@ -73,6 +73,17 @@ pub fn choose(search: Search, menu: Menu, screen: Screen) -> Verdict {
     choice.spacing.spacing == look.spacing and choice.scheme.colors == look.colors
   }
 
+  // Otherwise she read none of the pairs that she could be given faster on average.
+  claim if result is :choice(choice)
+      and search.recommended is some(look)
+      and not menu.has_pair(look) {
+    is_fastest(
+      Look { ..look, spacing: choice.spacing.spacing, colors: choice.scheme.colors },
+      search,
+      menu,
+    )
+  }
+
   // The menu has a size for her at the distance that she's told or closer, and at no other.
   claim if result is :sizes_too_small(within) {
     every distance_mm: Millimeters {
@@ -105,6 +116,14 @@ spec fn is_candidate(look: Look, search: Search, menu: Menu) -> Bool {
     and is_fluent_pair(look.spacing, look.colors, search)
 }
 
+spec fn is_fastest(pair: Look, search: Search, menu: Menu) -> Bool {
+  every rival in search.readings {
+    if is_candidate(rival.look, search, menu) {
+      not has_higher_average(rival.look, pair, search.readings)
+    }
+  }
+}
+
 // Her recommended look if the menu has its pair, or else the fastest of that size that the menu has
 // and she read fluently twice. A tie goes to the one that she read first.
 fn best_pair(search: Search, hers: Look, menu: Menu) -> Look? {
@@ -112,6 +131,7 @@ fn best_pair(search: Search, hers: Look, menu: Menu) -> Look? {
   claim if result is some(pair) { is_candidate(pair, search, menu) }
   claim if result is none { not has_fluent_pair(search, menu) }
   claim if menu.has_pair(hers) { result == hers }
+  claim if not menu.has_pair(hers) and result is some(pair) { is_fastest(pair, search, menu) }
 
   if menu.has_pair(hers) { return hers }
 
@@ -122,10 +142,28 @@ fn best_pair(search: Search, hers: Look, menu: Menu) -> Look? {
       every i in 0..at { not is_candidate(search.readings[i].look, search, menu) }
     }
 
+    invariant if fastest is some(pair) {
+      every i in 0..at {
+        if is_candidate(search.readings[i].look, search, menu) {
+          not has_higher_average(search.readings[i].look, pair, search.readings)
+        }
+      }
+    }
+
     look = reading.look
     if look.font_px != hers.font_px or not menu.has_pair(look) { continue }
     if not is_confirmed(look, search.readings, search.best_speed) { continue }
     if fastest is some(leader) and not is_faster(look, leader, search.readings) { continue }
+    if fastest is some(leader) {
+      prove every i in 0..at {
+        if is_candidate(search.readings[i].look, search, menu) {
+          has_higher_average(look, search.readings[i].look, search.readings)
+        }
+      } by {
+        beats_the_rest(look, leader, search.readings[i].look, search.readings)
+      }
+    }
+
     fastest = look
   }
 

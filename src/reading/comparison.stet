@@ -55,9 +55,27 @@ pub fn winner(current: Look, readings: [Reading], best: Speed) -> Look {
   if is_clear { fastest } else { current }
 }
 
+spec fn times_read(look: Look, readings: [Reading]) -> Int { readings.count(it => it.look == look) }
+
+pub spec fn has_higher_average(look: Look, other: Look, readings: [Reading]) -> Bool {
+  speeds_in(look, readings) * times_read(other, readings)
+    > speeds_in(other, readings) * times_read(look, readings)
+}
+
+// A look that beats the leader beats whatever didn't.
+pub proof fn beats_the_rest(look: Look, leader: Look, other: Look, readings: [Reading]) {
+  claim if has_higher_average(look, leader, readings)
+      and not has_higher_average(other, leader, readings)
+      and readings.any(it => it.look == other) {
+    has_higher_average(look, other, readings)
+  }
+}
+
 // Whether her average speed in `look` is above that in `other`. It's multiplied out, so that
 // neither average is rounded.
 pub fn is_faster(look: Look, other: Look, readings: [Reading]) -> Bool {
+  claim result == has_higher_average(look, other, readings)
+
   total_speed(look, readings) * readings.count(it => it.look == other)
     > total_speed(other, readings) * readings.count(it => it.look == look)
 }
