@@ -17,6 +17,7 @@ PORT = int(sys.argv[2]) if len(sys.argv) > 2 else 8099
 NAME = "\U0001F4D6" * 100
 SCREEN = {"width_mm": 200, "width_px": 1000, "height_px": 750, "distance_mm": 400}
 DEVICE = {"name": NAME, "screen": SCREEN}
+COLORS = ["black_on_white", "brown_on_cream", "white_on_black", "yellow_on_black"]
 LOGIN = {"name": "elm", "password": "a long password"}
 local = threading.local()
 headers = {"content-type": "application/json"}
@@ -43,6 +44,10 @@ def many(count, work):
         return list(pool.map(work, range(count)))
 
 
+def entries(field, values):
+    return [{"label": NAME[1:] + chr(0x1F600 + i), field: value} for i, value in enumerate(values)]
+
+
 def complete(visit):
     while True:
         trial = call(201, "POST", f"{visit}/trials")
@@ -56,7 +61,19 @@ def fill_and_time():
     token = call(200, "POST", "/join", LOGIN)["token"]
     headers["authorization"] = f"Bearer {token}"
     readers = many(10_000, lambda _: "/readers/" + call(201, "POST", "/readers", {"name": NAME})["id"])
-    devices = many(30_000, lambda i: call(201, "POST", f"{readers[i // 50]}/devices", DEVICE)["id"])
+    menu = {
+        "name": NAME,
+        "sizes": entries("font_px", range(1, 51)),
+        "spacings": entries("spacing", ["normal", "wide", "extra_wide"]),
+        "schemes": entries("colors", COLORS),
+    }
+    menus = many(200, lambda _: call(201, "POST", "/menus", menu)["id"])
+
+    # Each of a reader's devices has a different menu.
+    def add_device(i):
+        return call(201, "POST", f"{readers[i // 50]}/devices", {**DEVICE, "menu_id": menus[i % 50]})["id"]
+
+    devices = many(30_000, add_device)
 
     # One reader has every visit, and only her oldest are complete, so a search walks them all.
     ada, new_visit = readers[0], {"device_id": devices[0]}
@@ -67,6 +84,11 @@ def fill_and_time():
     call(409, "POST", "/readers", {"name": NAME})
     call(409, "POST", f"{readers[-1]}/devices", DEVICE)
     call(409, "POST", f"{ada}/visits", new_visit)
+    call(409, "POST", "/menus", menu)
+    timed("menus", 200, "GET", "/menus")
+    timed("replace a menu", 200, "PUT", f"/menus/{menus[0]}", menu)
+    timed("refuse a menu in use", 409, "DELETE", f"/menus/{menus[0]}")
+    timed("remove a menu", 204, "DELETE", f"/menus/{menus[-1]}")
     timed("readers", 200, "GET", "/readers?limit=200")
     timed("visits", 200, "GET", f"{ada}/visits?limit=200")
     timed("settings", 200, "GET", f"{ada}/settings")

@@ -15,7 +15,20 @@ data Print is Json { font_px: Int }
 data Trial is Json { id: Int, sentence: Text, print: Print }
 data TrialResult is Json { reading_ms: Int, missed_words: Int }
 data Visit is Json { is_complete: Bool }
-data Device is Json { print: Print }
+data SizeEntry is Json { label: Text, font_px: Int }
+data SpacingEntry { label: Text, spacing: Text }
+data SchemeEntry { label: Text, colors: Text }
+
+data NewMenu is Json {
+  name: Text,
+  sizes: List<SizeEntry>,
+  spacings: List<SpacingEntry>,
+  schemes: List<SchemeEntry>,
+}
+
+data Choice is Json { size: SizeEntry }
+data Menus is Json { menus: List<Made> }
+data Device is Json { print: Print, choice: Choice? }
 data Settings is Json { devices: List<Device> }
 
 const tablet =
@@ -23,6 +36,22 @@ const tablet =
 
 const phone =
   `{"name":"phone","screen":{"width_mm":65,"width_px":390,"height_px":844,"distance_mm":300}}`
+
+fn long_label(number: Int) -> Text { "📕".repeat(number) + "📖".repeat(100 - number) }
+
+// It has every entry that a menu may have, and each character of its labels takes 12 bytes.
+fn largest_menu() -> Text {
+  spacings = ["normal", "wide", "extra_wide"]
+  schemes = ["black_on_white", "brown_on_cream", "white_on_black", "yellow_on_black"]
+  menu = NewMenu {
+    name: long_label(0),
+    sizes: List.filled_by(50, i => SizeEntry { label: long_label(i), font_px: 2 * i + 1 }),
+    spacings: List.filled_by(3, i => SpacingEntry { label: long_label(i), spacing: spacings[i] }),
+    schemes: List.filled_by(4, i => SchemeEntry { label: long_label(i), colors: schemes[i] }),
+  }
+
+  json.encode(menu).replace("📕", `\ud83d\udcd5`).replace("📖", `\ud83d\udcd6`)
+}
 
 // Starts the server, and waits until it says that it's ready.
 fn start(variables: List<exec.EnvVar> = []) -> exec.Child {
@@ -53,7 +82,11 @@ fn main() {
   name = json.object().put("name", "é".repeat(100)).finish()
   reader = api.post_json<Made>("/readers", name).id
   device_id = api.post_json<Made>("/readers/{reader}/devices", tablet).id
-  _ = api.post_json<Made>("/readers/{reader}/devices", phone)
+  menu = largest_menu()
+  menu_ids = List.filled_by(200, _ => api.post_json<Made>("/menus", menu).id)
+  if api.get_json<Menus>("/menus").menus.map(it => it.id) != menu_ids { panic("a menu is missing") }
+  with_menu = phone.replace(`"screen"`, `"menu_id":` + json.quote(menu_ids[0]) + `,"screen"`)
+  _ = api.post_json<Made>("/readers/{reader}/devices", with_menu)
   visit = api.post_json<Made>("/readers/{reader}/visits", json.encode(NewVisit { device_id })).id
 
   var seen = Set<Text>()
@@ -80,6 +113,7 @@ fn main() {
 
   devices = api.get_json<Settings>("/readers/{reader}/settings").devices
   if devices.map(device => device.print.font_px) != [37, 34] { panic("her settings are wrong") }
+  if devices[1].choice?.size.font_px != 35 { panic("her choice is wrong") }
 
   // A backup and a restore, as README.md has them.
   next_visit =
