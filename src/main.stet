@@ -15,6 +15,10 @@
 // - A screen that's too small for her shrinks or withdraws her settings. The claims in advice.stet
 //   take them from the earliest visit that no later one says anything against.
 // - A bad start sends her home with nothing. A claim in staircase.stet keeps the search going.
+// - She's told to pick what her device doesn't have, what's too small, or a pair that she didn't
+//   read fluently. The claims in choice.stet refuse that, and give her a choice whenever there is
+//   one. Those in advice.stet tie it to the visit that's named and the menu that's saved.
+// - A device is left with a menu that's gone. `State.rules` refuses that, whichever route tries.
 // - An interrupted trial counts against her. The claims below let only a result add a reading.
 // - A reading is lost from its visit, or counted twice. `State.rules` refuses that, whichever route
 //   tries.
