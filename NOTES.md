@@ -1,10 +1,7 @@
 # Notes
 
 ## Open questions
-- **Should she be warned when her menu's size is one that she read badly?** A `choice` has the
-  smallest size that's large enough, however far above hers that is. A reader with tunnel vision,
-  who is fluent from 30 to 47 pixels and misses words at 59, is told to pick one that looks like 59
-  if her menu has nothing between. Rule 11 asks for that, so README.md has the helper check it.
+None.
 
 ## What must always hold
 1. I never see the same test sentence twice, on this visit or a later one. That holds after a
@@ -15,7 +12,8 @@
    up to a whole pixel.
 4. A trial that was interrupted doesn't count against me.
 5. Only my library can see or change my records.
-6. A reading that the service has accepted isn't lost, or counted twice.
+6. A reading that the service has accepted isn't lost, or counted twice. Only a correction changes
+   it, and only while it's the latest of its visit.
 7. A visit on a screen with no room for my size never shrinks or withdraws my settings, unless it
    shows that I'm fluent in print smaller than its largest.
 8. My settings are always print that I read fluently, on the visit that they name. That's each
@@ -26,6 +24,10 @@
     its spacing and colors together, fluently, on the visit that's named.
 11. If the menu has a large enough size, and a pair that I read fluently twice at my size, I get a
     choice.
+12. After a correction, my visit, settings and comparisons are what they'd have been if the right
+    numbers had been sent in the first place.
+13. A correction changes only the time and missed words of the reading that it names. It never adds
+    or removes a reading.
 
 ## Other rules
 - A reading is fluent with at most one word missed in ten, at least 40 words a minute, and at least
@@ -40,6 +42,10 @@
 - Spacings or schemes are compared by her two speeds in each, added up. Of two rivals that tie, the
   one that was tried first wins.
 - A reading time is from 1 second to 10 minutes. If the timer slipped, interrupt the trial.
+- A correction discards the visit's open trial if the visit now calls for other print, or is
+  complete, since her reading would count for print that she wasn't shown. If the print is the same,
+  the trial stays open, even if its stage has changed. Correcting back doesn't reopen a trial.
+- A correction takes the place of the numbers that were sent, and no record of those is kept.
 - A sentence is sent once, and is used up even if its trial is interrupted or its visit is removed.
   So asking for a trial ignores `idempotency-key`, and discards the visit's open trial.
 - Sentences are in English, and have 51 to 58 characters. Each is three stock phrases, so a phrase
@@ -51,6 +57,7 @@
 - A menu's pairs are compared by the average of her speeds in whole words a minute, over all her
   readings of each at her size, fluent or not. The average isn't rounded, and a tie goes to the pair
   that she read first.
+- A `choice` gets no warning, even if its size is one that she read badly.
 - A menu has no effect on visits, trials or comparisons.
 - Two labels are the same only if they match exactly, so "M" and "m" may share a list. Menus may
   share a name.
