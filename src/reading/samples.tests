@@ -1,4 +1,5 @@
 // Sample values for tests.
+import random
 import ./fluency { MissedWords, ReadingMs }
 import ./look { Look }
 import ./menu { Menu, SchemeEntry, SizeEntry, SpacingEntry }
@@ -34,4 +35,13 @@ pub fn ada_reads(look: Look) -> (ReadingMs, MissedWords) {
     :yellow_on_black => (3_000, 0)
     :brown_on_cream => (2_500, 2)
   }
+}
+
+// A reader who slows down below some size, is uneven, and now and then does anything at all.
+pub fn erratic_reading(seed: Int, look: Look, at: Int) -> (ReadingMs, MissedWords) {
+  var person = random.new(seed), moment = random.new(seed * 100 + at + 1)
+  (smallest_px, usual_ms) = (person.below(100), [2_000, 4_000, 13_000][person.below(3)])
+  if moment.below(10) < person.below(5) { return (1_000 + moment.below(20_000), moment.below(4)) }
+  slowdown = if look.font_px < smallest_px { 140 } else { 100 }
+  (usual_ms * (slowdown + moment.below(30)) / 100, if moment.below(5) == 0 { 1 } else { 0 })
 }

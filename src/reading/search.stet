@@ -30,6 +30,12 @@ pub type Search {
 
 pub Search is store.Row
 
+// Where a search stood as it waited for a reading, apart from its screen and its readings. This is
+// saved, because replaying a visit that began under older rules could take another path.
+pub type Checkpoint { step: Step, best_speed: Speed, recommended: Look?, comparison_start: Size }
+
+pub Checkpoint is store.Row
+
 // Returns none if the screen has no room for a sentence at any size.
 pub fn Search.start(screen: Screen, colors: Colors) -> Search? {
   claim if result is some(search) { search.screen == screen and search.readings.is_empty() }
@@ -101,6 +107,38 @@ pub fn Search.recommended_print(self, screen: Screen) -> Print? {
   }
 
   print_for(try @recommended, @screen, screen)
+}
+
+pub fn Search.checkpoint(self) -> Checkpoint {
+  require @next is not none
+
+  Checkpoint {
+    step: @next else panic("the search is over"),
+    best_speed: @best_speed,
+    recommended: @recommended,
+    comparison_start: @comparison_start,
+  }
+}
+
+// Whether the search could have stood at `checkpoint` before its last reading.
+pub fn Search.can_rewind_to(self, checkpoint: Checkpoint) -> Bool {
+  if @readings.last()?.look != checkpoint.step.look { return false }
+  look = checkpoint.recommended else return true
+  is_confirmed(look, @readings[..@readings.size - 1], checkpoint.best_speed)
+}
+
+// The search as it was before its last reading.
+pub fn Search.rewound_to(self, checkpoint: Checkpoint) -> Search {
+  proved require @can_rewind_to(checkpoint)
+
+  Search {
+    screen: @screen,
+    next: checkpoint.step,
+    readings: copy @readings[..@readings.size - 1],
+    best_speed: checkpoint.best_speed,
+    recommended: checkpoint.recommended,
+    comparison_start: checkpoint.comparison_start,
+  }
 }
 
 // Adds her reading of the next step's look, and moves on.

@@ -1,7 +1,7 @@
 import random
 import ./look { Spacing }
 import ./model { Model }
-import ./samples { phone, tablet }
+import ./samples { erratic_reading, phone, tablet }
 
 // The tablet's sizes are 10, 12, 15, 19, 24, 30, 37, 47, 59, 74 and 93.
 // `read` is given a look and the number of readings so far, and returns a time and missed words.
@@ -262,15 +262,6 @@ test "an uneven reader is nearly always given her size, in a short visit" {
   expect found.count(size => size == 30) >= 160
   expect found.count(size => 24 <= size <= 37) >= 195
   expect found.all(size => size >= 24)
-}
-
-// A reader who slows down below some size, is uneven, and now and then does anything at all.
-fn erratic_reading(seed: Int, look: Look, at: Int) -> (ReadingMs, MissedWords) {
-  var person = random.new(seed), moment = random.new(seed * 100 + at + 1)
-  (smallest_px, usual_ms) = (person.below(100), [2_000, 4_000, 13_000][person.below(3)])
-  if moment.below(10) < person.below(5) { return (1_000 + moment.below(20_000), moment.below(4)) }
-  slowdown = if look.font_px < smallest_px { 140 } else { 100 }
-  (usual_ms * (slowdown + moment.below(30)) / 100, if moment.below(5) == 0 { 1 } else { 0 })
 }
 
 test "she leaves with no size only once there's nothing left to try" (seed: u32) {

@@ -1,8 +1,11 @@
 // One sitting at one screen, and the trial that's under way in it.
 import server/store
 import ./fluency { MissedWords, Reading, ReadingMs }
-import ./search { Search }
+import ./search { Checkpoint, Search }
 import ./sentences { SentenceNumber }
+
+// The trial whose result can still be corrected, and where the search stood before that result.
+pub data LatestResult { trial: SentenceNumber, before: Checkpoint }
 
 // The search keeps the screen as it was measured on the day, whatever becomes of the device.
 //
@@ -13,12 +16,15 @@ pub type Visit {
   pub readonly device_name: Text,
   pub readonly search: Search,
   pub readonly open_trial: SentenceNumber? = none,
+  pub readonly latest: LatestResult? = none,  // none if it was saved before there were corrections
 }
   claim @open_trial is none or @search.next is not none
+  claim if @latest is some(latest) { @search.can_rewind_to(latest.before) }
 
 pub Visit is store.Row
 
 pub data TrialNotOpen {}
+pub data NotLatestResult {}
 
 pub fn Visit.new(started_at: Moment, device_name: Str, take search: Search) -> Visit {
   Visit { started_at, device_name, search }
@@ -53,5 +59,18 @@ pub fn Visit.finish_trial(edit self, trial: Int, ms: ReadingMs, missed_words: Mi
 
   if @open_trial != trial { fail TrialNotOpen {} }
   @open_trial = none
+  @latest = LatestResult { trial, before: @search.checkpoint() }
   @search.record(ms, missed_words)
+}
+
+// Takes the latest result again, with the right numbers.
+pub fn Visit.correct_result(edit self, trial: Int, ms: ReadingMs, missed_words: MissedWords) {
+  latest = @latest else fail NotLatestResult {}
+  if latest.trial != trial { fail NotLatestResult {} }
+  var search = @search.rewound_to(latest.before)
+  search.record(ms, missed_words)
+
+  // An open trial's reading is saved with the next step's look, so she has to have been shown that.
+  if search.next?.look != @search.next?.look { @open_trial = none }
+  @search = search
 }
