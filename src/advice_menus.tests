@@ -2,10 +2,9 @@
 import json
 import server/scenarios { Reply, TestClient, kill, start }
 import ./helpers {
-  add_device, add_menu, add_reader, badly, begin_trial, device_json, read_by_size, result_json,
-  sign_up, start_visit, well, with_server,
+  add_device, add_menu, add_reader, badly, begin_trial, device_json, look_of, read_by_size,
+  result_json, sign_up, start_visit, well, with_server,
 }
-import ./reading/look { Look }
 import ./reading/menu { Menu, SchemeEntry, SizeEntry, SpacingEntry }
 import ./reading/samples { ada_reads, dark, e_reader, inky, light, loose, tablet, tight }
 import ./reading/screen { Millimeters, Screen }
@@ -26,12 +25,7 @@ fn read_as_ada(library: TestClient, visit: Str) -> List<Text> {
   loop {
     (trial, shown) = begin_trial(library, visit)
     prints.push(shown.json_at("print"))
-    (ms, missed_words) = ada_reads(Look {
-      font_px: shown.int_at("print.font_px"),
-      spacing: json.decode<look.Spacing>(shown.json_at("print.spacing")),
-      colors: json.decode<look.Colors>(shown.json_at("print.colors")),
-    })
-
+    (ms, missed_words) = ada_reads(look_of(shown))
     reply = library.post("{trial}/result", result_json(ms, missed_words))
     if reply.json_at("is_complete") == "true" { return prints }
   }

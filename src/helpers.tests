@@ -2,6 +2,7 @@
 import json
 import server/scenarios { Reply, TestClient, anonymous, as_user }
 import ./main
+import ./reading/look { Colors, Look, Spacing }
 import ./reading/menu { Menu }
 import ./reading/screen { Screen }
 
@@ -59,6 +60,15 @@ pub fn start_visit(library: TestClient, reader: Str, device_id: Str) -> Text {
 pub fn begin_trial(library: TestClient, visit: Str) -> (Text, Reply) {
   reply = library.post("{visit}/trials", "")
   ("{visit}/trials/{reply.int_at("id")}", reply)
+}
+
+// The look of a trial that has just begun.
+pub fn look_of(shown: Reply) -> Look {
+  Look {
+    font_px: shown.int_at("print.font_px"),
+    spacing: json.decode<Spacing>(shown.json_at("print.spacing")),
+    colors: json.decode<Colors>(shown.json_at("print.colors")),
+  }
 }
 
 pub fn result_json(reading_ms: Int, missed_words: Int = 0) -> Text {

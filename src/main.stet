@@ -22,6 +22,8 @@
 // - An interrupted trial counts against her. The claims below let only a result add a reading.
 // - A reading is lost from its visit, or counted twice. `State.rules` refuses that, whichever route
 //   tries.
+// - A correction touches another reading, or leaves a trial open whose reading would count for
+//   print that she wasn't shown. `State.rules` refuses those too.
 // - A library reads another's records. access.stet's claims refuse that, whichever route tries.
 //   privacy.stet and the two-worlds tests see that a refusal or a list doesn't give them away.
 // - A library changes another's records. `State.rules` refuses that, whichever route tries.
@@ -63,9 +65,11 @@ claim never uses private_rows.read_as except [
 ]
 
 // `State.rules` can't tell which route made a change. So these say that a reading comes only from a
-// result, and that a sentence is sent only as its trial begins.
-claim never uses Search.record except [Visit.finish_trial]
+// result, that only a correction changes one, and that a sentence is sent only as its trial begins.
+claim never uses Search.record except [Visit.finish_trial, Visit.correct_result]
+claim never uses Search.rewound_to except [Visit.correct_result]
 claim never uses Visit.finish_trial except [trials.finish]
+claim never uses Visit.correct_result except [trials.correct]
 claim never uses sentences.text_of except [trials.next_trial]
 claim never uses trials.next_trial except [trials.begin]
 

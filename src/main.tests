@@ -28,7 +28,9 @@ fn set_up_library(name: Str) -> Customer {
   }
 
   visit = start_visit(library, reader, device)
-  _ = library.post("{begin_trial(library, visit).0}/result", result_json(4_000))
+  (trial, _) = begin_trial(library, visit)
+  _ = library.post("{trial}/result", result_json(40_000))
+  _ = library.put("{trial}/result", result_json(4_000))
   _ = library.post("{begin_trial(library, visit).0}/interruption", "")
   _ = begin_trial(library, visit)
   Customer { people: [library], leavers: [(spare, spare.new_request("POST", "/logout", ""))] }

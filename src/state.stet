@@ -117,11 +117,13 @@ pub State is saved_state.Stored {
     readings_are_kept = visits.all_changes(before.visits, (_, old_row, new_row) => {
       later = new_row?.read(pass) else return true
       earlier = old_row?.read(pass) else return later.search.readings.is_empty()
-      later.search == earlier.search or adds_open_trial(earlier, later)
+      later.search == earlier.search
+        or adds_open_trial(earlier, later)
+        or corrects_latest_result(earlier, later)
     })
 
     kept_readings_are_kept =
-      tx.keeps_rule("a search changes only by the open trial's reading", readings_are_kept)
+      tx.keeps_rule("a search changes only by a result or its correction", readings_are_kept)
     proved require kept_readings_are_kept
 
     sittings_are_kept = visits.all_changes(before.visits, (_, old_row, new_row) => {
@@ -240,6 +242,19 @@ fn adds_open_trial(earlier: Visit, later: Visit) -> Bool {
     and later.open_trial is none
     and earlier.search.next?.look == added.look
     and later.search.readings == earlier.search.readings + [added]
+}
+
+// Whether `later` has the same readings, but for the time and the missed words of the latest
+// result. A trial may stay open only if its reading will still be saved with the look that she saw.
+fn corrects_latest_result(earlier: Visit, later: Visit) -> Bool {
+  (was, now) = (earlier.search, later.search)
+  corrected = now.readings.last() else return false
+  earlier.latest is not none
+    and later.latest == earlier.latest
+    and was.readings.last()?.look == corrected.look
+    and now.readings == was.readings[..was.readings.size - 1] + [corrected]
+    and (later.open_trial is none
+      or (later.open_trial == earlier.open_trial and now.next?.look == was.next?.look))
 }
 
 // A row has to be under the library's own key, and readable by that library alone. A row that's

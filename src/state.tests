@@ -244,15 +244,15 @@ test "a trial may be begun, replaced, interrupted or given its reading" {
   expect rule_broken_by(open, visit_after([4_000, 5_000])) is none
 }
 
-test "a search changes only by the open trial's reading" {
-  rule = "a search changes only by the open trial's reading"
+test "a search changes only by a result or its correction" {
+  rule = "a search changes only by a result or its correction"
   closed = visit_after([4_000])
   open = closed.with_trial(0)
   next = visit_after([4_000, 5_000])
 
-  // A reading that's lost or altered.
+  // A reading that's lost, or altered other than by a correction.
   expect rule_broken_by(open, visit_after([])) == rule
-  expect rule_broken_by(open, visit_after([5_000])) == rule
+  expect rule_broken_by(Visit(Moment.epoch(), "tablet", open.search), visit_after([5_000])) == rule
   expect rule_broken_by(open, visit_after([3_000, 5_000])) == rule
 
   // One that counts twice, or that could count again.
@@ -267,6 +267,35 @@ test "a search changes only by the open trial's reading" {
   first = visit_after([]).with_trial(0)
   expect rule_broken_by(first, visit_after([4_000], :white_on_black)) == rule
   expect rule_broken_by(first, visit_after([], :white_on_black).with_trial(0)) == rule
+}
+
+test "a correction changes only the latest result's numbers" {
+  rule = "a search changes only by a result or its correction"
+  earlier = visit_after([4_000, 4_000])
+  expect rule_broken_by(earlier, visit_after([4_000, 5_000])) is none
+
+  // It changes an earlier reading, removes one or adds one. Her best speed is the same in each.
+  expect rule_broken_by(earlier, visit_after([3_000, 4_000])) == rule
+  expect rule_broken_by(visit_after([4_000, 4_000, 4_000]), earlier) == rule
+  expect rule_broken_by(earlier, visit_after([4_000, 4_000, 4_000])) == rule
+
+  // It changes the reading's print, or which trial it was.
+  expect rule_broken_by(visit_after([4_000]), visit_after([5_000], :white_on_black)) == rule
+  var renamed = visit_after([]).with_trial(1)
+  renamed.finish_trial(1, 5_000, 0)
+  expect rule_broken_by(visit_after([4_000]), renamed) == rule
+}
+
+// Her fifth trial is at 37 pixels, or at 59 after a slow fourth.
+test "a correction leaves a trial open only in the print that she was shown" {
+  rule = "a search changes only by a result or its correction"
+  open = visit_after([4_000, 4_000, 4_000, 4_000]).with_trial(0)
+  same_print = visit_after([4_000, 4_000, 4_000, 4_100])
+  other_print = visit_after([4_000, 4_000, 4_000, 40_000])
+  expect rule_broken_by(open, same_print.with_trial(0)) is none
+  expect rule_broken_by(open, other_print) is none
+  expect rule_broken_by(open, other_print.with_trial(0)) == rule
+  expect rule_broken_by(open, same_print.with_trial(1)) == rule
 }
 
 test "a visit keeps its screen and its date" {

@@ -11,13 +11,14 @@ import ./reading/fluency { MissedWords, ReadingMs }
 import ./reading/print { Print, print_for }
 import ./reading/search { Stage }
 import ./reading/sentences { Deck, SentenceNumber }
-import ./reading/visit { TrialNotOpen, Visit }
+import ./reading/visit { NotLatestResult, TrialNotOpen, Visit }
 import ./state { database, State }
 import ./visits
 
 pub fn add_routes(edit router: http.Router<Text>) {
   router.write("POST /readers/:reader_id/visits/:visit_id/trials", begin)
   router.write("POST /readers/:reader_id/visits/:visit_id/trials/:id/result", finish)
+  router.write("PUT /readers/:reader_id/visits/:visit_id/trials/:id/result", correct)
   router.write("POST /readers/:reader_id/visits/:visit_id/trials/:id/interruption", interrupt)
 }
 
@@ -99,6 +100,28 @@ fn finish(
     var visit = access.visit(state, access.writer_for(tx), reader_id, visit_id)
     visit.finish_trial(id, sent.reading_ms, sent.missed_words) catch TrialNotOpen(_) {
       fail not_open()
+    }
+
+    state.visits.put((tx.user_id, reader_id, visit_id), Private(tx.user_id, visit))
+    http.json_of(200, visits.describe(visit_id, visit))
+  })
+}
+
+fn correct(
+  caller: SignedIn<Text>,
+  request: Request,
+  reader_id: Str,
+  visit_id: Str,
+  id: Int,
+  sent: TrialResult,
+) -> Response {
+  database.write(request, caller, (state, tx) => {
+    var visit = access.visit(state, access.writer_for(tx), reader_id, visit_id)
+    visit.correct_result(id, sent.reading_ms, sent.missed_words) catch NotLatestResult(_) {
+      fail error.conflict(
+        "Only a visit's latest result can be corrected.",
+        code: "not_latest_result",
+      )
     }
 
     state.visits.put((tx.user_id, reader_id, visit_id), Private(tx.user_id, visit))
