@@ -1,5 +1,6 @@
 // Scenes in which a helper corrects a result.
-import server/scenarios { Reply, TestClient, kill, start }
+import tasks
+import server/scenarios { Reply, TestClient, kill, power_loss, start }
 import ./helpers {
   Outcome, add_device, add_menu, add_reader, badly, begin_trial, look_of, result_json, sign_up,
   start_visit, well, with_server,
@@ -208,5 +209,109 @@ test "a trial in the right print stays open, and its result ends the time for co
     expect ada.correct(fourth, well).status() == 200
     expect ada.library.post("{fifth}/result", result_json(4_000)).int_at("trials_completed") == 5
     expect refusal(ada.correct(fourth, badly)) == "409 not_latest_result"
+  })
+}
+
+// Her fifth trial is at 59 pixels, and should have been at 37.
+test "of a correction and the next result that race, just one takes effect" with scenarios {
+  with_sitting(sitting => {
+    sitting.read_as_ada(3)
+    fourth = sitting.read((40_000, 0))
+    ada = copy sitting
+    (fifth, _) = begin_trial(ada.library, ada.visit)
+    statuses = simulate(only: [], () => tasks.map_index(2, i => {
+      if i == 0 { return ada.correct(fourth, well).status() }
+      ada.library.post("{fifth}/result", result_json(40_000)).status()
+    }))
+
+    is_corrected = statuses[0] == 200
+    expect statuses.sorted() == [200, 409]
+    expect ada.show().int_at("trials_completed") == if is_corrected { 4 } else { 5 }
+    expect ada.next_size() == if is_corrected { 37 } else { 74 }  // She fell away twice at 59.
+  })
+}
+
+test "whatever fails, an accepted correction is kept and no retry undoes a later one"
+    with scenarios {
+  with_sitting(cy => {
+    _ = cy.read((2_000, 0))
+    result = "{begin_trial(cy.library, cy.visit).0}/result"
+    (sender, corrector) = (
+      cy.library.with_header("idempotency-key", "a"),
+      cy.library.with_header("idempotency-key", "b"),
+    )
+    expect sender.post(result, result_json(2_000)).status() == 200
+    reply = simulate(() => corrector.put(result, result_json(4_000)))
+    if reply.end is :status(200) { expect cy.show().int_at("best_words_per_minute") == 150 }
+    expect corrector.put(result, result_json(4_000)).int_at("best_words_per_minute") == 150
+
+    latest = cy.library.put(result, result_json(3_000))
+    expect sender.post(result, result_json(2_000)).status() == 200
+    expect corrector.put(result, result_json(4_000)).status() == 200
+    expect cy.show().body == latest.body
+    expect latest.int_at("best_words_per_minute") == 200 and latest.int_at("trials_completed") == 2
+  })
+}
+
+type WhichOutcome = Int where 0 <= it < 4
+const outcomes: [Outcome; 4] = [well, badly, (1_000, 0), (4_400, 1)]
+
+type Event = begin | finish(WhichOutcome) | interrupt | correct(WhichOutcome) | lose_power
+
+// What she's told, without the ids and dates that tell two readers apart.
+fn Sitting.findings(self) -> List<Text> {
+  (shown, settings) = (@show(), @settings())
+  fields = ["is_complete", "stage", "trials_completed", "best_words_per_minute", "recommended"]
+  told = if settings.status() == 200 {
+    settings.json_at("devices.0.print")
+  } else {
+    refusal(settings)
+  }
+
+  fields.map(field => shown.json_at(field)) + [told]
+}
+
+// The events begin at the ninth reading, on which her size hangs.
+test "in any order of events, she's told the same as a twin who had only the right numbers" (
+  events: [Event; 12],
+) with scenarios {
+  set_time_limit(2m)
+  with_sitting(ada => {
+    elm = copy ada.library
+    ada.read_as_ada(8)
+    var latest = ada.read(well), right: List<Outcome> = [well], open: (Text, Int)? = none
+    for event in [Event.begin][..] + events {
+      match event {
+        :begin => {
+          if ada.show().json_at("is_complete") == "true" { continue }
+          (trial, shown) = begin_trial(elm, ada.visit)
+          open = (trial, shown.int_at("print.font_px"))
+        }
+        :finish(at) => {
+          (trial, font_px) = open.take() else continue
+          reply = elm.post("{trial}/result", result_json(outcomes[at].0, outcomes[at].1))
+          if reply.status() == 409 { continue }
+          latest = trial
+          right.push(outcomes[at])
+          ada.sizes.push(font_px)
+        }
+        :interrupt => if open.take() is some((trial, _)) {
+          _ = elm.post("{trial}/interruption", "")
+        }
+        :correct(at) => {
+          expect ada.correct(latest, outcomes[at]).status() == 200
+          right[right.size - 1] = outcomes[at]
+        }
+        :lose_power => {
+          power_loss()
+          start([])
+        }
+      }
+    }
+
+    var twin = new_sitting(elm, add_reader(elm))
+    twin.read_as_ada(8)
+    for outcome in right { _ = twin.read(outcome) }
+    expect ada.sizes == twin.sizes and ada.findings() == twin.findings()
   })
 }
