@@ -24,6 +24,8 @@
 //   tries.
 // - A correction touches another reading, or leaves a trial open whose reading would count for
 //   print that she wasn't shown. `State.rules` refuses those too.
+// - A slip still counts once it's corrected. no_trace.stet proves that the visit is then what the
+//   right numbers would have made it, and settings and comparisons are worked out from visits.
 // - A library reads another's records. access.stet's claims refuse that, whichever route tries.
 //   privacy.stet and the two-worlds tests see that a refusal or a list doesn't give them away.
 // - A library changes another's records. `State.rules` refuses that, whichever route tries.
@@ -49,6 +51,7 @@ import ./devices
 import ./menus
 import ./privacy
 import ./readers
+import ./reading/no_trace
 import ./reading/search { Search }
 import ./reading/sentences
 import ./reading/visit { Visit }

@@ -38,7 +38,7 @@ fn next_trial(edit deck: Deck, edit visit: Visit) -> TrialResponse {
   }
 
   claim succeeds == (old visit.search.next is not none and old deck.dealt < sentences.supply)
-  claim visit.search == old visit.search
+  claim visit.search == old visit.search and visit.latest == old visit.latest
 
   step =
     visit.search.next else fail error.conflict("This visit is complete.", code: "visit_complete")
@@ -59,6 +59,7 @@ fn begin(caller: SignedIn<Text>, request: Request, reader_id: Str, visit_id: Str
         and identical(result, Created(trial).respond())
         and saved_visit(state, tx, reader_id, visit_id) is some(later)
         and later.open_trial == trial.id
+        and later.latest == saved_visit(old state, tx, reader_id, visit_id)?.latest
         and later.search.next is some(step)
         and trial.print.is_exactly(step.look)
         and saved_deck(old state, tx, reader_id)?.has_dealt(trial.id) == false
@@ -93,6 +94,7 @@ fn finish(
         and later.search.readings.size == earlier.search.readings.size + 1
         and later.search.readings.last()?.ms == sent.reading_ms
         and later.search.readings.last()?.missed_words == sent.missed_words
+        and later.latest?.trial == id
     }
 
     claim state.visits.differs_only_at(old state.visits, (tx.user_id, reader_id, visit_id))
@@ -116,6 +118,18 @@ fn correct(
   sent: TrialResult,
 ) -> Response {
   database.write(request, caller, (state, tx) => {
+    // A correction is accepted just if it names the latest result, which can then be corrected
+    // again.
+    claim succeeds == (saved_visit(old state, tx, reader_id, visit_id)?.latest?.trial == id)
+    claim if succeeds {
+      saved_visit(old state, tx, reader_id, visit_id) is some(earlier)
+        and saved_visit(state, tx, reader_id, visit_id) is some(later)
+        and later.has_corrected(earlier, sent.reading_ms, sent.missed_words)
+        and later.latest == earlier.latest
+    }
+
+    claim state.visits.differs_only_at(old state.visits, (tx.user_id, reader_id, visit_id))
+
     var visit = access.visit(state, access.writer_for(tx), reader_id, visit_id)
     visit.correct_result(id, sent.reading_ms, sent.missed_words) catch NotLatestResult(_) {
       fail error.conflict(
@@ -144,6 +158,7 @@ fn interrupt(
         and saved_visit(state, tx, reader_id, visit_id) is some(later)
         and later.open_trial is none
         and later.search == earlier.search
+        and later.latest == earlier.latest
     }
 
     claim state.visits.differs_only_at(old state.visits, (tx.user_id, reader_id, visit_id))

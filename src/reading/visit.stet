@@ -33,14 +33,14 @@ pub fn Visit.new(started_at: Moment, device_name: Str, take search: Search) -> V
 // A trial that was still open is taken to have been interrupted.
 pub fn Visit.begin_trial(edit self, trial: SentenceNumber) {
   proved require @search.next is not none
-  claim @open_trial == trial and @search == old @search
+  claim @open_trial == trial and @search == old @search and @latest == old @latest
 
   @open_trial = trial
 }
 
 pub fn Visit.interrupt_trial(edit self, trial: Int) {
   claim succeeds == (old @open_trial == trial)
-  claim @search == old @search
+  claim @search == old @search and @latest == old @latest
   claim @open_trial != trial
 
   if @open_trial != trial { fail TrialNotOpen {} }
@@ -53,6 +53,7 @@ pub fn Visit.finish_trial(edit self, trial: Int, ms: ReadingMs, missed_words: Mi
   claim @search.screen == old @search.screen and @started_at == old @started_at
   claim if succeeds {
     @open_trial is none
+      and @latest?.trial == trial
       and old @search.next is some(step)
       and @search.readings == old @search.readings + [Reading { look: step.look, ms, missed_words }]
   }
@@ -65,6 +66,12 @@ pub fn Visit.finish_trial(edit self, trial: Int, ms: ReadingMs, missed_words: Mi
 
 // Takes the latest result again, with the right numbers.
 pub fn Visit.correct_result(edit self, trial: Int, ms: ReadingMs, missed_words: MissedWords) {
+  claim succeeds == (old @latest?.trial == trial)
+  claim if fails { self == old self }
+  claim @search.screen == old @search.screen and @started_at == old @started_at
+  claim @latest == old @latest
+  claim if succeeds { @has_corrected(old self, ms, missed_words) }
+
   latest = @latest else fail NotLatestResult {}
   if latest.trial != trial { fail NotLatestResult {} }
   var search = @search.rewound_to(latest.before)
@@ -73,4 +80,18 @@ pub fn Visit.correct_result(edit self, trial: Int, ms: ReadingMs, missed_words: 
   // An open trial's reading is saved with the next step's look, so she has to have been shown that.
   if search.next?.look != @search.next?.look { @open_trial = none }
   @search = search
+}
+
+// Whether these are the readings of `earlier`, with only the last one's numbers replaced, and its
+// open trial is still open just if the visit still calls for that print.
+pub spec fn Visit.has_corrected(self, earlier: Visit, ms: Int, missed_words: Int) -> Bool {
+  (was, now) = (earlier.search, @search)
+  keeps_print = now.next?.look == was.next?.look
+  now.readings.size == was.readings.size
+    and (every at in 0..was.readings.size - 1 { now.readings[at] == was.readings[at] })
+    and now.readings.last() is some(corrected)
+    and corrected.look == was.readings.last()?.look
+    and corrected.ms == ms
+    and corrected.missed_words == missed_words
+    and @open_trial == if keeps_print { earlier.open_trial } else { none }
 }
