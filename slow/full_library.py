@@ -49,12 +49,14 @@ def entries(field, values):
 
 
 def complete(visit):
+    """Returns the path of the last result."""
     while True:
         trial = call(201, "POST", f"{visit}/trials")
         ms = 4000 if trial["print"]["font_px"] >= 30 else 8000
         result = {"reading_ms": ms, "missed_words": 0}
-        if call(200, "POST", f"{visit}/trials/{trial['id']}/result", result)["is_complete"]:
-            return
+        path = f"{visit}/trials/{trial['id']}/result"
+        if call(200, "POST", path, result)["is_complete"]:
+            return path
 
 
 def fill_and_time():
@@ -78,7 +80,7 @@ def fill_and_time():
     # One reader has every visit, and only her oldest are complete, so a search walks them all.
     ada, new_visit = readers[0], {"device_id": devices[0]}
     visits = many(30_000, lambda _: call(201, "POST", f"{ada}/visits", new_visit)["id"])
-    many(1_000, lambda i: complete(f"{ada}/visits/{visits[i]}"))
+    last_results = many(1_000, lambda i: complete(f"{ada}/visits/{visits[i]}"))
 
     del local.connection  # It has been idle for a while.
     call(409, "POST", "/readers", {"name": NAME})
@@ -91,6 +93,7 @@ def fill_and_time():
     timed("remove a menu", 204, "DELETE", f"/menus/{menus[-1]}")
     timed("readers", 200, "GET", "/readers?limit=200")
     timed("visits", 200, "GET", f"{ada}/visits?limit=200")
+    timed("correct a result", 200, "PUT", last_results[-1], {"reading_ms": 600_000, "missed_words": 10})
     timed("settings", 200, "GET", f"{ada}/settings")
     timed("comparison", 200, "GET", f"{ada}/comparison")
     timed("remove a reader", 204, "DELETE", ada)
