@@ -57,3 +57,58 @@ all.
   refused to start or to write.
 - Data saved by the first version (d4d06b3), with a visit stopped at each of its 24 readings.
 - slow/full_library.py, whose slowest request took 337 ms.
+
+## 2027-01-08, a second review, of a370116
+No new bug. The code is as it was in the review above, so its bug and its gaps are still open. The
+tablet and "badly" are as they are there, and a good reading takes 4,000 ms.
+
+### For the owner to decide
+Each of these follows the rules as they're written, and could hurt a user. I saw them all.
+1. **README.md's advice for `no_fluent_look` can take away the settings of all her devices.** Ada
+   has 37 px in `black_on_white`. Her e-reader's menu has only `brown_on_cream`, so the helper
+   starts a visit in those colors, as advised, and that visit takes over. Removing it is the cure,
+   but the advice doesn't say so.
+   - If she reads that scheme badly at every size, her settings get 409 `no_fluent_size`, even for
+     the tablet. The advice is then to "use another device", and she has settings for none.
+   - If she needs 74 px in it, her tablet's setting becomes 74 px in `brown_on_cream`. Her
+     comparison says `needs_larger`, at 200%, though her sight hasn't changed. Should visits that
+     began in different colors have a trend?
+2. **A reader who tires is kept longest, and is told the largest print.** She can read 15 px, and
+   takes 120 ms longer with each sentence, starting from 4,000. On the way up she's too slow for her
+   early best at every size, so she reads each twice. After 39 sentences she's told 93 px, from her
+   first three, with `may_need_larger`. At 80 ms a sentence she's told 15 px.
+3. **`AFTER_RESTORE=1` in a restart loop uses up every reader's sentences.** A start that fails
+   because the port is in use still skips 1,000. I ran 227 such starts in about a second, and her
+   next trial then got 409 `no_sentences_left`. Only another restore undoes that. README.md says to
+   leave the variable out after one start, but a supervisor that retries wouldn't.
+4. **A stranger can stop every library from starting a visit.** Anyone may join, and the quotas are
+   for each library. With `STET_MEMORY` at 256 MiB, 35 accounts full of menus, and then some
+   readers, filled it in 5 seconds. Another library's new readers and visits got 507, even after a
+   restart. Its logins, settings and visit under way still worked. README.md gives the operator no
+   way to close joining or to remove an account.
+5. **Rounding can decide whether she keeps settings that she can no longer read.** She has 100 px on
+   a monitor (530 mm, 1920 by 1080 px, at 593 mm), which is 94 on the tablet. On a later visit she
+   reads all of the tablet's print badly, from 93 down. She's still told 94 px, with no warning, as
+   rule 7 asks. If the monitor was at 594 mm, her settings get `no_fluent_size`.
+6. **"Test her again on a larger screen" can't help at the top of the chart.** With that monitor at
+   400 mm, a reader who needs 168 px gets `may_need_larger`. That's 1.6 logMAR, and no screen is
+   given more.
+
+### What I tried
+On the built server:
+- README.md's commands, just as they're written.
+- 3,000 erratic visits on five screens, with times at the edges of "fluent". All ended, within 44
+  sentences, and none ended with no size after she was fluent twice in one print. Also readers who
+  warm up, tire, tie or are very slow.
+- One reader's whole deck. All 226,981 sentences differed, and phrases were at least 58 apart.
+- A library with 30,000 visits, nearly all complete: settings, a kill and a restart, and removing a
+  reader or the account. No request that I timed took over 60 ms.
+- Paging while visits are added and removed, another library's cursor, joining under a closed
+  library's name, a 21st login before and after a restart, and odd names and passwords.
+- Backups made in three ways, and other values of `AFTER_RESTORE`. The log had no reader's name,
+  token, password or sentence that I looked for.
+
+In scenes that I didn't commit:
+- The clock set back 400 days between two visits, and forward ten years; a login's 30 days; and a
+  full disk during a trial. Visits kept their order, and the retried result counted once.
+- Deleted names left the files within 4 hours, or 32 if a reply was kept for a retry.
