@@ -1,12 +1,10 @@
 import server/scenarios { Reply, TestClient }
 import ./helpers {
-  add_device, add_reader, badly, begin_trial, device_json, read_by_size, read_to_end, result_json,
-  sign_up, slowly, start_visit, well, with_server,
+  add_device, add_reader, badly, begin_trial, device_json, id_of, read_by_size, read_to_end,
+  result_json, sign_up, slowly, start_visit, well, with_server,
 }
 import ./reading/samples { phone, tablet }
 import ./reading/screen { convert, Screen }
-
-fn id_of(path: Str) -> Str { path.cut_last('/').1 else panic("that isn't a path") }
 
 test "she gets settings for each of her devices, as they are now" with scenarios {
   with_server(() => {

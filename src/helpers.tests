@@ -56,6 +56,21 @@ pub fn start_visit(library: TestClient, reader: Str, device_id: Str) -> Text {
   "{reader}/visits/{library.post("{reader}/visits", visit_json(device_id)).text_at("id")}"
 }
 
+// Starts a visit in `colors`, and returns its path.
+pub fn start_visit_in(
+  library: TestClient,
+  reader: Str,
+  device_id: Str,
+  colors: Colors,
+  is_side_test: Bool = false,
+) -> Text {
+  var body = json.object().put("device_id", device_id).put("colors", colors)
+  if is_side_test { body = body.put("side_test", true) }
+  "{reader}/visits/{library.post("{reader}/visits", body.finish()).text_at("id")}"
+}
+
+pub fn id_of(path: Str) -> Str { path.cut_last('/').1 else panic("that isn't a path") }
+
 // Returns the new trial's path, and the reply that has its sentence and print.
 pub fn begin_trial(library: TestClient, visit: Str) -> (Text, Reply) {
   reply = library.post("{visit}/trials", "")

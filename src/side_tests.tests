@@ -1,0 +1,132 @@
+// Scenes in which a reader is tested in other colors, for the sake of one device.
+import json
+import server/scenarios { Reply, TestClient, kill, start }
+import ./helpers {
+  add_device, add_menu, add_reader, badly, id_of, read_by_size, sign_up, start_visit_in, well,
+  with_server,
+}
+import ./reading/look { Colors }
+import ./reading/menu { Menu, SchemeEntry, SizeEntry }
+import ./reading/samples { e_reader, tablet, tight }
+
+const cream_only = Menu {
+  name: "Cream only",
+  sizes: [SizeEntry { label: "M", font_px: 77 }, SizeEntry { label: "XL", font_px: 160 }],
+  spacings: [tight],
+  schemes: [SchemeEntry { label: "Cream", colors: :brown_on_cream }],
+}
+
+const no_trend = `{"trend":"unknown","percent":null}`
+
+// A reader whose visits are on her tablet. Her second device is an e-reader with that menu.
+data Sitter { library: TestClient, path: Text, tablet_id: Text }
+
+fn new_sitter(library: TestClient) -> Sitter {
+  path = add_reader(library)
+  tablet_id = add_device(library, path, tablet)
+  _ = add_device(library, path, e_reader, "e-reader", add_menu(library, cream_only))
+  Sitter { library, path, tablet_id }
+}
+
+// Completes a visit on which she needs `needed_px`, and returns its id.
+fn Sitter.visit(self, colors: Colors, needed_px: Int, is_side_test: Bool = false) -> Text {
+  visit = start_visit_in(@library, @path, @tablet_id, colors, is_side_test)
+  _ = read_by_size(@library, visit, (px, _) => if px >= needed_px { well } else { badly })
+  id_of(visit)
+}
+
+fn Sitter.get(self, rest: Str) -> Reply { @library.get("{@path}/{rest}") }
+
+fn font_sizes(settings: Reply) -> List<Int> {
+  [0, 1].map(at => settings.int_at("devices.{at}.print.font_px"))
+}
+
+test "a side test gives one device a choice, and leaves her settings as they were" with scenarios {
+  with_server(() => {
+    ada = new_sitter(sign_up("elm"))
+    first = ada.visit(:black_on_white, 37)
+    side = ada.visit(:brown_on_cream, 74, is_side_test: true)
+    for _ in 0..2 {
+      shown = ada.get("visits/{side}")
+      expect shown.int_at("trials_completed") == 21 and shown.int_at("recommended.font_px") == 74
+      expect shown.text_at("recommended.spacing") == "normal"
+      expect shown.text_at("recommended.colors") == "brown_on_cream"
+
+      usual = ada.get("settings")
+      expect usual.text_at("visit.id") == first and font_sizes(usual) == [37, 77]
+      expect usual.text_at("devices.1.problem") == "no_fluent_look"
+
+      named = ada.get("settings?visit_id={side}")
+      expect font_sizes(named) == [74, 153]
+      expect ["size", "spacing", "scheme"].map(it => named.text_at("devices.1.choice.{it}.label"))
+        == ["XL", "Tight", "Cream"]
+      expect named.int_at("devices.1.choice.characters_per_line") == 12
+
+      listed = ada.get("visits")
+      expect [0, 1].map(at => listed.json_at("visits.{at}.side_test")) == ["true", "false"]
+      kill()
+      start([])
+    }
+  })
+}
+
+test "a comparison passes over a side test, unless it's named" with scenarios {
+  with_server(() => {
+    ada = new_sitter(sign_up("elm"))
+    first = ada.visit(:black_on_white, 37)
+    side = ada.visit(:brown_on_cream, 74, is_side_test: true)
+    refused = ada.get("comparison")
+    expect refused.status() == 409 and refused.text_at("error") == "size_not_tested"
+    expect ada.get("comparison?earlier={first}&later={side}").json_at("size") == no_trend
+
+    third = ada.visit(:black_on_white, 59)
+    expect font_sizes(ada.get("settings"))[0] == 59
+    for query in ["", "?later={third}"] {
+      compared = ada.get("comparison{query}")
+      expect compared.text_at("earlier.id") == first and compared.text_at("later.id") == third
+      expect compared.json_at("size") == `{"trend":"needs_larger","percent":159}`
+    }
+
+    again = ada.visit(:brown_on_cream, 74, is_side_test: true)
+    expect ada.get("comparison?earlier={side}&later={again}").json_at("size")
+      == `{"trend":"about_the_same","percent":100}`
+  })
+}
+
+test "a side test that finds no size doesn't withdraw her settings" with scenarios {
+  with_server(() => {
+    bea = new_sitter(sign_up("elm"))
+    side = bea.visit(:brown_on_cream, 94, is_side_test: true)
+    shown = bea.get("visits/{side}")
+    expect shown.int_at("trials_completed") == 6 and shown.json_at("recommended") == "null"
+    for (query, code) in [("", "size_not_tested"), ("?visit_id={side}", "no_fluent_size")] {
+      refused = bea.get("settings{query}")
+      expect refused.status() == 409 and refused.text_at("error") == code
+    }
+
+    _ = bea.visit(:black_on_white, 37)
+    _ = bea.visit(:brown_on_cream, 94, is_side_test: true)
+    expect font_sizes(bea.get("settings"))[0] == 37
+  })
+}
+
+test "side_test is true or false" with scenarios {
+  with_server(() => {
+    bea = new_sitter(sign_up("elm"))
+    for (value, status) in [("true", 201), ("false", 201), (`"yes"`, 400), ("1", 400)] {
+      body = `{"device_id":` + json.quote(bea.tablet_id) + `,"side_test":` + value + "}"
+      reply = bea.library.post("{bea.path}/visits", body)
+      expect reply.status() == status
+      if status == 201 { expect reply.json_at("side_test") == value }
+    }
+  })
+}
+
+test "needing larger print in other colors doesn't pass for worse sight" with scenarios {
+  with_server(() => {
+    cy = new_sitter(sign_up("elm"))
+    _ = cy.visit(:black_on_white, 37)
+    _ = cy.visit(:brown_on_cream, 74)
+    expect cy.get("comparison").json_at("size") == no_trend
+  })
+}
