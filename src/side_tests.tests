@@ -130,3 +130,31 @@ test "needing larger print in other colors doesn't pass for worse sight" with sc
     expect cy.get("comparison").json_at("size") == no_trend
   })
 }
+
+// She may need more than the tablet has room for.
+type NeededPx = Int where 10 <= it <= 110
+data Sitting { colors: Colors, needed_px: NeededPx, is_side_test: Bool }
+
+test "among any visits, what she's told is the same without the side tests that she doesn't name" (
+  sittings: [Sitting; 5],
+) with scenarios {
+  set_time_limit(2m)
+  with_server(() => {
+    ada = new_sitter(sign_up("elm"))
+    var questions: List<Text> = ["settings", "comparison"], side_tests = List<Text>()
+    for sitting in sittings {
+      id = ada.visit(sitting.colors, sitting.needed_px, sitting.is_side_test)
+      if sitting.is_side_test {
+        side_tests.push(id)
+      } else {
+        questions += ["settings?visit_id={id}", "comparison?earlier={id}", "comparison?later={id}"]
+      }
+    }
+
+    answers = questions.map(question => ada.get(question).body)
+    for id in side_tests {
+      expect ada.library.delete("{ada.path}/visits/{id}").status() == 204
+      expect questions.map(question => ada.get(question).body) == answers
+    }
+  })
+}

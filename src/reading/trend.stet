@@ -38,6 +38,11 @@ spec fn leaves_doubt(search: Search, size: Int, other: Search, other_size: Int) 
 }
 
 pub fn size_change(earlier: Search, later: Search) -> SizeChange {
+  // A trend is of her sight, so both sizes have to have been looked for in the same colors.
+  claim if result != no_trend {
+    earlier.readings.first()?.look.colors == later.readings.first()?.look.colors
+  }
+
   claim if earlier.recommended is some(was) and later.recommended is some(now) {
     if leaves_doubt(earlier, was.font_px, later, now.font_px)
         or leaves_doubt(later, now.font_px, earlier, was.font_px) {
