@@ -4,8 +4,8 @@
 None.
 
 ## What must always hold
-1. I never see the same test sentence twice, on this visit or a later one. That holds after a
-   restore too, within the limits that README.md gives.
+1. I never see the same test sentence twice, on this visit or a later one, side tests included. That
+   holds after a restore too, within the limits that README.md gives.
 2. I'm never told to use print that is smaller than print I really read fluently. That means that I
    have read the recommended size fluently, and not that it's the largest size that I read.
 3. On each of my devices, my print looks at least as large as it did in the test: conversions round
@@ -28,6 +28,7 @@ None.
     numbers had been sent in the first place.
 13. A correction changes only the time and missed words of the reading that it names. It never adds
     or removes a reading.
+14. Unless I name it, a side test never changes my settings or my comparison.
 
 ## Other rules
 - A reading is fluent with at most one word missed in ten, at least 40 words a minute, and at least
@@ -67,8 +68,11 @@ None.
   may now be too small.
 - Visits are compared by how large the print looked. The trend is `needs_larger` or
   `manages_smaller` if one size is at least 40% larger than the other, and else `about_the_same`.
-  It's `unknown` if either visit found no size. It's also `unknown` if a visit has
-  `may_need_larger`, unless that visit's size is already at least 40% larger than the other's.
+  It's `unknown` if either visit found no size, or if they began in different colors. It's also
+  `unknown` if a visit has `may_need_larger`, unless that visit's size is already at least 40%
+  larger than the other's. `words_per_minute_change` is given even if the trend is `unknown`.
+- Whether a visit is a side test is settled as it starts. Side tests count toward the quota of
+  visits.
 - A library may have 10,000 readers, 30,000 devices, 30,000 visits and 200 menus, and a reader 50
   devices. A name or a label has up to 100 characters. Widths and distances are from 10 to 10,000
   mm, and a screen's side from 100 to 20,000 pixels.

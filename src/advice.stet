@@ -80,6 +80,11 @@ fn her_settings(state: State, viewer: Viewer, reader_id: Str, wanted: Text?) -> 
     }
   }
 
+  // A side test is never the source unless she names it.
+  claim if succeeds and wanted is none {
+    saved_visit(state, viewer, reader_id, result.visit.id)?.is_side_test == false
+  }
+
   devices = access.devices(state, viewer, reader_id)
   (id, visit) = if wanted is none {
     source_of_settings(state, viewer, reader_id)
@@ -121,13 +126,13 @@ spec fn DeviceSettings.follows_menu(
   }
 }
 
-// Whether a visit has tested her size, and no later one says anything against it.
+// Whether a visit counts by default, and no later one that does says anything against it.
 spec fn still_stands(state: State, viewer: Viewer, reader_id: Str, id: Str) -> Bool {
   saved_visit(state, viewer, reader_id, id) is some(visit)
-    and visit.search.has_tested_size()
+    and visit.counts_by_default()
     and every later_id: Text {
       if saved_visit(state, viewer, reader_id, later_id) is some(later) and id < later_id {
-        not later.search.has_tested_size() or later.search.leaves_standing(visit.search)
+        not later.counts_by_default() or later.search.leaves_standing(visit.search)
       }
     }
 }
@@ -146,7 +151,7 @@ fn source_of_settings(state: State, viewer: Viewer, reader_id: Str) -> (Text, Vi
   for row in state.visits.all().under((viewer.library(), reader_id)) {
     invariant if source is some((id, visit)) {
       saved_visit(state, viewer, reader_id, id) == visit
-        and visit.search.has_tested_size()
+        and visit.counts_by_default()
         and not _rest.rows_left().has((viewer.library(), reader_id, id))
     }
 
@@ -163,7 +168,7 @@ fn source_of_settings(state: State, viewer: Viewer, reader_id: Str) -> (Text, Vi
     invariant every id: Text {
       if saved_visit(state, viewer, reader_id, id) is some(seen)
           and not _rest.rows_left().has((viewer.library(), reader_id, id))
-          and seen.search.has_tested_size() {
+          and seen.counts_by_default() {
         source is some((source_id, standing))
           and (id <= source_id or seen.search.leaves_standing(standing.search))
           and (source_id <= id or not still_stands(state, viewer, reader_id, id))
@@ -172,7 +177,7 @@ fn source_of_settings(state: State, viewer: Viewer, reader_id: Str) -> (Text, Vi
 
     id = row.key().2
     visit = access.visit(state, viewer, reader_id, id)
-    if not visit.search.has_tested_size() { continue }
+    if not visit.counts_by_default() { continue }
     if source is some((_, earlier)) {
       if not visit.search.takes_over_from(earlier.search) { continue }
       prove every between: Search {
@@ -264,8 +269,8 @@ fn compare(
   })
 }
 
-// The visit that was asked for, or else the latest in which the search for a size has ended. Ids
-// are in the order that visits began, so `before` leaves out that visit and all later ones.
+// The visit that was asked for, or else the latest that counts by default. Ids are in the order
+// that visits began, so `before` leaves out that visit and all later ones.
 fn tested_visit(
   state: State,
   viewer: Viewer,
@@ -280,9 +285,9 @@ fn tested_visit(
   }
 
   claim if succeeds and wanted is none {
-    is_before(result.0, before) and every id: Text {
+    not result.1.is_side_test and is_before(result.0, before) and every id: Text {
       if saved_visit(state, viewer, reader_id, id) is some(other) and is_before(id, before) {
-        id <= result.0 or not other.search.has_tested_size()
+        id <= result.0 or not other.counts_by_default()
       }
     }
   }
@@ -295,7 +300,7 @@ fn tested_visit(
       id = row.key().2
       if before is some(limit) and id >= limit { continue }
       visit = access.visit(state, viewer, reader_id, id)
-      if visit.search.has_tested_size() { return (id, visit) }
+      if visit.counts_by_default() { return (id, visit) }
     }
   }
 

@@ -14,6 +14,9 @@
 //   refuse a trend that hangs on the largest size shown, and one in visits.stet warns her of it.
 // - A screen that's too small for her shrinks or withdraws her settings. The claims in advice.stet
 //   take them from the earliest visit that no later one says anything against.
+// - Testing her in one device's colors spoils her other settings, or passes for a change in her
+//   sight. The claims in advice.stet pass over a side test, and those in trend.stet refuse a trend
+//   across colors.
 // - A bad start sends her home with nothing. A claim in staircase.stet keeps the search going.
 // - She's told to pick what her device doesn't have, what's too small, or a pair that she didn't
 //   read fluently. The claims in choice.stet refuse that, and give her a choice whenever there is

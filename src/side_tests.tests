@@ -2,8 +2,8 @@
 import json
 import server/scenarios { Reply, TestClient, kill, start }
 import ./helpers {
-  add_device, add_menu, add_reader, badly, id_of, read_by_size, sign_up, start_visit_in, well,
-  with_server,
+  add_device, add_menu, add_reader, badly, begin_trial, id_of, look_of, result_json, sign_up,
+  start_visit_in, well, with_server,
 }
 import ./reading/look { Colors }
 import ./reading/menu { Menu, SchemeEntry, SizeEntry }
@@ -28,11 +28,17 @@ fn new_sitter(library: TestClient) -> Sitter {
   Sitter { library, path, tablet_id }
 }
 
-// Completes a visit on which she needs `needed_px`, and returns its id.
+// Completes a visit, and returns its id. She needs `needed_px`, and at least 74 in brown on cream.
 fn Sitter.visit(self, colors: Colors, needed_px: Int, is_side_test: Bool = false) -> Text {
   visit = start_visit_in(@library, @path, @tablet_id, colors, is_side_test)
-  _ = read_by_size(@library, visit, (px, _) => if px >= needed_px { well } else { badly })
-  id_of(visit)
+  loop {
+    (trial, shown) = begin_trial(@library, visit)
+    look = look_of(shown)
+    can_read = look.font_px >= needed_px and (look.colors != :brown_on_cream or look.font_px >= 74)
+    (ms, missed_words) = if can_read { well } else { badly }
+    reply = @library.post("{trial}/result", result_json(ms, missed_words))
+    if reply.json_at("is_complete") == "true" { return id_of(visit) }
+  }
 }
 
 fn Sitter.get(self, rest: Str) -> Reply { @library.get("{@path}/{rest}") }

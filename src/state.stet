@@ -129,11 +129,13 @@ pub State is saved_state.Stored {
     sittings_are_kept = visits.all_changes(before.visits, (_, old_row, new_row) => {
       later = new_row?.read(pass) else return true
       earlier = old_row?.read(pass) else return true
-      later.search.screen == earlier.search.screen and later.started_at == earlier.started_at
+      later.search.screen == earlier.search.screen
+        and later.started_at == earlier.started_at
+        and later.is_side_test == earlier.is_side_test
     })
 
     kept_sittings_are_kept =
-      tx.keeps_rule("a visit keeps its screen and its date", sittings_are_kept)
+      tx.keeps_rule("a visit keeps its screen, its date and its kind", sittings_are_kept)
     proved require kept_sittings_are_kept
 
     own_readers =

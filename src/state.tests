@@ -298,12 +298,16 @@ test "a correction leaves a trial open only in the print that she was shown" {
   expect rule_broken_by(open, same_print.with_trial(1)) == rule
 }
 
-test "a visit keeps its screen and its date" {
-  rule = "a visit keeps its screen and its date"
+test "a visit keeps its screen, its date and its kind" {
+  rule = "a visit keeps its screen, its date and its kind"
   open = visit_after([]).with_trial(0)
   taller = Screen { ..tablet, height_px: 751 }
   expect rule_broken_by(open, visit_after([4_000], screen: taller)) == rule
   expect rule_broken_by(open, Visit(Moment.epoch() + 1s, "tablet", open.search)) == rule
+
+  side_test = Visit(Moment.epoch(), "tablet", open.search, is_side_test: true)
+  expect rule_broken_by(open, side_test) == rule
+    and rule_broken_by(side_test, visit_after([])) == rule
 }
 
 test "a removed reader leaves no device or visit" {

@@ -20,7 +20,7 @@ pub fn add_routes(edit router: http.Router<Text>) {
 }
 
 // `colors` are those in which her size is looked for.
-data NewVisit is Json { device_id: Text, colors: Colors = :black_on_white }
+data NewVisit is Json { device_id: Text, colors: Colors = :black_on_white, side_test: Bool = false }
 
 // `font_px` is on the visit's own screen.
 pub data LookResponse { font_px: Int, logmar: LogMar, spacing: Spacing, colors: Colors }
@@ -37,6 +37,7 @@ pub data VisitResponse {
   best_words_per_minute: Int?,
   recommended: LookResponse?,
   may_need_larger: Bool,
+  side_test: Bool,
 }
 
 pub VisitResponse is Json { writes_null = true }
@@ -51,6 +52,7 @@ fn describe_look(look: Look, screen: Screen) -> LookResponse {
 
 pub fn describe(id: Str, visit: Visit) -> VisitResponse {
   claim result.id == id and result.screen == visit.search.screen
+  claim result.side_test == visit.is_side_test
   claim result.trials_completed == visit.search.readings.size
   claim (result.recommended is none) == (visit.search.recommended is none)
 
@@ -81,6 +83,7 @@ pub fn describe(id: Str, visit: Visit) -> VisitResponse {
     best_words_per_minute: if search.best_speed > 0 { search.best_speed } else { none },
     recommended: search.recommended.map(look => describe_look(look, search.screen)),
     may_need_larger: search.may_need_larger(),
+    side_test: visit.is_side_test,
   }
 }
 
@@ -95,7 +98,7 @@ fn create(caller: SignedIn<Text>, request: Request, reader_id: Str, new: NewVisi
     )
 
     id = tx.new_id()
-    visit = Visit(tx.now, device.name, search)
+    visit = Visit(tx.now, device.name, search, new.side_test)
     state.visits.insert((tx.user_id, reader_id, id), Private(tx.user_id, visit))
     Created(describe(id, visit)).respond()
   })

@@ -24,7 +24,7 @@ const as_it_was_shown = [
   `"device_name":"tablet"`,
   `"screen":{"width_mm":200,"width_px":1000,"height_px":750,"distance_mm":400}`,
   `"is_complete":false,"stage":"size_down","trials_completed":4,"best_words_per_minute":150`,
-  `"recommended":null,"may_need_larger":false}`,
+  `"recommended":null,"may_need_larger":false,"side_test":false}`,
 ].join(",")
 
 const slip = `{"reading_ms":40000,"missed_words":0}`

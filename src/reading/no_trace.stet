@@ -32,6 +32,7 @@ pub fn corrected_slip_leaves_no_trace(
     invariant slipped.latest == clean.latest
       and slipped.started_at == visit.started_at
       and slipped.device_name == visit.device_name
+      and slipped.is_side_test == visit.is_side_test
       and slipped.search.screen == visit.search.screen
       and slipped.search.readings.size == visit.search.readings.size + 1
       and slipped.search.readings[..visit.search.readings.size] == visit.search.readings
@@ -42,9 +43,10 @@ pub fn corrected_slip_leaves_no_trace(
   slipped.correct_result(trial, right.ms, right.missed_words)
 
   // A new field won't compile until it's listed here.
-  Visit { started_at, device_name, search, latest, open_trial: _ } = slipped
+  Visit { started_at, device_name, search, latest, is_side_test, open_trial: _ } = slipped
   started_at == clean.started_at
     and device_name == clean.device_name
     and search == clean.search
     and latest == clean.latest
+    and is_side_test == clean.is_side_test
 }

@@ -4,7 +4,8 @@ import ./look { FontSize }
 import ./screen { looks_as_large, Screen }
 import ./search { Search }
 
-// It's `unknown` if one of the visits found no size, or if a larger screen could have changed it.
+// It's `unknown` if the visits began in different colors, if one of them found no size, or if a
+// larger screen could have changed it.
 pub type Trend = needs_larger | about_the_same | manages_smaller | unknown
 
 // `percent` is the later size as a percentage of the earlier, rounded down.
@@ -37,13 +38,20 @@ spec fn leaves_doubt(search: Search, size: Int, other: Search, other_size: Int) 
     and not is_clearly_larger(size, search.screen, other_size, other.screen)
 }
 
+// A visit looks for her size in the colors of its first reading, whichever it goes on to recommend.
+fn began_in_same_colors(earlier: Search, later: Search) -> Bool {
+  earlier.readings.first()?.look.colors == later.readings.first()?.look.colors
+}
+
 pub fn size_change(earlier: Search, later: Search) -> SizeChange {
   // A trend is of her sight, so both sizes have to have been looked for in the same colors.
   claim if result != no_trend {
     earlier.readings.first()?.look.colors == later.readings.first()?.look.colors
   }
 
-  claim if earlier.recommended is some(was) and later.recommended is some(now) {
+  claim if began_in_same_colors(earlier, later)
+      and earlier.recommended is some(was)
+      and later.recommended is some(now) {
     if leaves_doubt(earlier, was.font_px, later, now.font_px)
         or leaves_doubt(later, now.font_px, earlier, was.font_px) {
       result == no_trend
@@ -54,6 +62,7 @@ pub fn size_change(earlier: Search, later: Search) -> SizeChange {
     result == no_trend
   }
 
+  if not began_in_same_colors(earlier, later) { return no_trend }
   was = earlier.recommended else return no_trend
   now = later.recommended else return no_trend
   change = change_between(was.font_px, earlier.screen, now.font_px, later.screen)

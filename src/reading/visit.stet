@@ -17,6 +17,7 @@ pub type Visit {
   pub readonly search: Search,
   pub readonly open_trial: SentenceNumber? = none,
   pub readonly latest: LatestResult? = none,  // none if it was saved before there were corrections
+  pub readonly is_side_test: Bool = false,
 }
   claim @open_trial is none or @search.next is not none
   claim if @latest is some(latest) { @search.can_rewind_to(latest.before) }
@@ -26,9 +27,17 @@ pub Visit is store.Row
 pub data TrialNotOpen {}
 pub data NotLatestResult {}
 
-pub fn Visit.new(started_at: Moment, device_name: Str, take search: Search) -> Visit {
-  Visit { started_at, device_name, search }
+pub fn Visit.new(
+  started_at: Moment,
+  device_name: Str,
+  take search: Search,
+  is_side_test: Bool = false,
+) -> Visit {
+  Visit { started_at, device_name, search, is_side_test }
 }
+
+// Whether her settings or her comparison may use this visit without being given its id.
+pub fn Visit.counts_by_default(self) -> Bool { not @is_side_test and @search.has_tested_size() }
 
 // A trial that was still open is taken to have been interrupted.
 pub fn Visit.begin_trial(edit self, trial: SentenceNumber) {
@@ -51,6 +60,7 @@ pub fn Visit.finish_trial(edit self, trial: Int, ms: ReadingMs, missed_words: Mi
   claim succeeds == (old @open_trial == trial)
   claim if fails { self == old self }
   claim @search.screen == old @search.screen and @started_at == old @started_at
+  claim @is_side_test == old @is_side_test
   claim if succeeds {
     @open_trial is none
       and @latest?.trial == trial
@@ -69,7 +79,7 @@ pub fn Visit.correct_result(edit self, trial: Int, ms: ReadingMs, missed_words: 
   claim succeeds == (old @latest?.trial == trial)
   claim if fails { self == old self }
   claim @search.screen == old @search.screen and @started_at == old @started_at
-  claim @latest == old @latest
+  claim @latest == old @latest and @is_side_test == old @is_side_test
   claim if succeeds { @has_corrected(old self, ms, missed_words) }
 
   latest = @latest else fail NotLatestResult {}
