@@ -1,5 +1,5 @@
-// Starts the built server on data that the last build without corrections saved. In it, the library
-// "elm" has one reader, whose one visit has four results of 4,000 ms.
+// Starts the built server on data that earlier builds saved, for the library "elm".
+import error
 import exec
 import io
 import json { Json }
@@ -12,7 +12,27 @@ data Trial is Json { id: Int, print: Print }
 data Visit is Json { trials_completed: Int }
 data Refusal is Json { error: Text }
 
-const old_files = embed "before_corrections/"
+// Starts the server on these files, and runs `check` as that library.
+fn with_old_data(files: [(Str, [u8])], check: fn(web.Client) fails error.Error | json.Error) {
+  io.make_folders("data")
+  for (name, contents) in files { io.save("data/{name}", contents) }
+
+  program = settings.program("PROGRAM") else panic("PROGRAM isn't set")
+  options = exec.Start { output: :pipe, error: :inherit, overrides: exec.any_environment() }
+  :started(server) = exec.start(program, options) else panic("the server didn't start")
+  if Exec.stream(server, :output)?.next() is none { panic("the server didn't start") }
+
+  url = settings.url("URL") else panic("URL isn't set")
+  var api = web.Client { site: web.site(url) }
+  token = api.post_json<Joined>("/login", `{"name":"elm","password":"elm password"}`).token
+  api.auth = web.bearer_from_secret(copy token, url)
+  check(api)
+  _ = exec.stop(server, :term, 10s)
+  for name in io.list_names("data") { io.remove("data/{name}") }
+}
+
+// This has one reader, whose one visit has four results of 4,000 ms.
+const before_corrections = embed "before_corrections/"
 
 const visit: Url =
   "/readers/066493afaee220db2667aed538bcd83c/visits/066493afaee9f018c0e010f4eb2fa489"
@@ -36,20 +56,7 @@ fn correct(api: web.Client, trial: Int) -> web.Response {
   reply
 }
 
-fn main() {
-  io.make_folders("data")
-  for (name, contents) in old_files { io.save("data/{name}", contents) }
-
-  program = settings.program("PROGRAM") else panic("PROGRAM isn't set")
-  options = exec.Start { output: :pipe, error: :inherit, overrides: exec.any_environment() }
-  :started(server) = exec.start(program, options) else panic("the server didn't start")
-  if Exec.stream(server, :output)?.next() is none { panic("the server didn't start") }
-
-  url = settings.url("URL") else panic("URL isn't set")
-  var api = web.Client { site: web.site(url) }
-  token = api.post_json<Joined>("/login", `{"name":"elm","password":"elm password"}`).token
-  api.auth = web.bearer_from_secret(copy token, url)
-
+fn check_corrections(api: web.Client) {
   refused = correct(api, fourth_trial)
   if refused.status != 409 or json.decode<Refusal>(refused.body).error != "not_latest_result" {
     panic("an old result wasn't refused")
@@ -65,6 +72,31 @@ fn main() {
   if api.post_json<Trial>("{visit}/trials", "\{}").print.font_px != 24 {
     panic("her fifth result wasn't corrected")
   }
+}
 
-  _ = exec.stop(server, :term, 10s)
+// Cy needed 37 pixels on a visit in black on white, and then 74 on one in brown on cream. That
+// build was then started 100 times with AFTER_RESTORE=1.
+const before_side_tests = embed "before_side_tests/"
+
+const cy: Url = "/readers/0664975786c7d0a2ee31dcf35936838d"
+
+fn check_ordinary_visits(api: web.Client) {
+  if api.get("{cy}/visits").text().count(`"side_test":false`) != 2 {
+    panic("an old visit isn't an ordinary one")
+  }
+
+  told = json.parse(api.get("{cy}/settings").text())
+  print = told.at("devices").item(0).at("print")
+  if print.at("font_px").int() != 74 or print.at("colors").text() != "brown_on_cream" {
+    panic("her settings have changed")
+  }
+
+  if not api.get("{cy}/comparison").text().contains(`{"trend":"unknown","percent":null}`) {
+    panic("she has a trend across colors")
+  }
+}
+
+fn main() {
+  with_old_data(before_corrections, check_corrections)
+  with_old_data(before_side_tests, check_ordinary_visits)
 }

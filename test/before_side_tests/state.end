@@ -1,0 +1,3 @@
+
+2940687742 6986 5 102 6953
+
