@@ -132,3 +132,22 @@ test "the password can be changed from and to the longest that could join, and n
     expect try_login(second, name).status() == 200
   })
 }
+
+test "while joining is closed nobody can join, and a library works as before" with scenarios {
+  with_server(() => {
+    elm = sign_up("elm")
+    start(["JOINING_CLOSED=1"])
+    for name in ["oak", "elm"] {
+      refused = anonymous().post("/join", "name={name}&password=oak+password", :form)
+      expect refused.status() == 403 and refused.text_at("error") == "joining_closed"
+      expect try_login("oak password", name).status() == 401
+    }
+
+    expect opens_records(elm) and try_login("elm password").status() == 200
+    _ = add_reader(elm)
+    expect put_password(elm, "elm password", "three red acorns").status() == 200
+
+    start(["JOINING_CLOSED=0"])  // A scene keeps a variable for later starts.
+    expect opens_records(sign_up("oak"))
+  })
+}
