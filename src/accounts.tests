@@ -1,7 +1,8 @@
 import json
 import tasks
 import server/scenarios {
-  Reply, TestClient, anonymous, as_user, checkpoint, count_writes_containing, kill, start,
+  BodyType, fill_in_path, served_routes, stored_rows, Reply, TestClient, anonymous, as_user,
+  checkpoint, count_writes_containing, kill, start,
 }
 import ./helpers { add_reader, put_password, sign_up, with_server }
 
@@ -149,5 +150,26 @@ test "while joining is closed nobody can join, and a library works as before" wi
 
     start(["JOINING_CLOSED=0"])  // A scene keeps a variable for later starts.
     expect opens_records(sign_up("oak"))
+  })
+}
+
+test "while joining is closed, no route saves anything for a stranger" with scenarios {
+  (body, body_type) = each(
+    (`{"name":"oak","password":"oak password"}`, BodyType.json),
+    ("name=oak&password=oak+password", BodyType.form),
+    ("name=elm&password=oak+password", BodyType.form),
+    ("", BodyType.json),
+  )
+
+  with_server(() => {
+    _ = add_reader(sign_up("elm"))
+    start(["JOINING_CLOSED=1"])
+    rows = stored_rows()
+    for stranger in [anonymous(), anonymous().with_header("idempotency-key", "k")] {
+      for (method, pattern) in served_routes() {
+        _ = stranger.call(method, fill_in_path(pattern, ["1"])[0], body, body_type)
+        expect stored_rows() == rows
+      }
+    }
   })
 }
