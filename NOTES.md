@@ -36,8 +36,8 @@ None.
 - After a bad start, the first size that she gets through takes two readings that don't fall away.
   A start is judged as it went at the time, and doesn't turn bad because she reads faster later.
 - The comparisons can't overturn her size, even if she fails all of their sentences.
-- A library has one account, which its helpers share, and anyone may open one. Readers have no
-  login. A person who is registered twice counts as two readers.
+- A library has one account, which its helpers share, and anyone may open one unless joining is
+  closed. Readers have no login. A person who is registered twice counts as two readers.
 - Her speed counts only the words that she read correctly, rounded down to whole words a minute. Her
   best speed is the second fastest of her accurate readings in the search for a size.
 - Spacings or schemes are compared by her two speeds in each, added up. Of two rivals that tie, the

@@ -1,6 +1,7 @@
 // Signing up, logging in, changing the password and leaving. Each account is a library's.
 import error
 import json
+import settings
 import server/account
 import server/http { Anyone, NoLimit, Request, Response, SignedIn }
 import server/members
@@ -9,6 +10,9 @@ import ./state { database, State }
 
 // The most bytes in most requests' bodies, which is also what limits a password's length.
 pub const max_body = 4_096
+
+// Whether a new library may open an account.
+pub type Joining = open | closed
 
 pub fn add_routes(edit router: http.Router<Text>) {
   router.write("POST /logout", log_out)
@@ -30,6 +34,10 @@ pub fn add_routes(edit router: http.Router<Text>) {
 
 // server/members limits these two itself.
 fn join(_: Anyone<NoLimit>, request: Request) -> Response {
+  if settings.Given<Joining>.get() is :closed {
+    fail error.forbidden("This service isn't taking new libraries.", code: "joining_closed")
+  }
+
   members.sign_up_by_name(request, database)
 }
 

@@ -32,6 +32,8 @@
 // - A library reads another's records. access.stet's claims refuse that, whichever route tries.
 //   privacy.stet and the two-worlds tests see that a refusal or a list doesn't give them away.
 // - A library changes another's records. `State.rules` refuses that, whichever route tries.
+// - A stranger fills the memory that libraries need. The operator closes joining, and
+//   accounts.tests sees that no route then saves anything for a stranger.
 // - A helper who has left still gets in. A new password ends every login in the same change, which
 //   accounts.tests tries with races, retries and crashes. A restore undoes that, as README.md says.
 // - A library's records are kept after it leaves. `State.remove_member` won't compile until it
@@ -48,7 +50,7 @@ import server/private_rows
 import server/rules
 import server/saved_state
 import ./access
-import ./accounts
+import ./accounts { Joining }
 import ./advice
 import ./devices
 import ./menus
@@ -95,18 +97,20 @@ fn sign_in(request: http.SignInRequest) -> auth.SignIn<Text> {
 }
 
 // HOSTS lists the names that the server answers to, and DATA is the folder for its data.
-// AFTER_RESTORE=1 says that the folder has just been put back from a copy.
+// AFTER_RESTORE=1 says that the folder has just been put back from a copy, and JOINING_CLOSED=1
+// that no library may join.
 fn main() {
   system.private_file_modes()  // so that this machine's other users can't read what it saves
   host = settings.host("HOST") else "127.0.0.1"
   port = settings.port("PORT") else 8080
   is_after_restore = settings.bool("AFTER_RESTORE") else false
+  joining: Joining = if settings.bool("JOINING_CLOSED") == true { :closed } else { :open }
 
   http_config = http.Config { max_body: accounts.max_body }
 
   // Check the settings first, since opening the data may upgrade it, and that can't be undone.
   http_config.validate(host)
-  with saved_state.Store = database.open() {
+  with saved_state.Store = database.open(), settings.Given = settings.give(joining) {
     if is_after_restore {
       database.change(rules.no_caller(), (state, _) => state.count_restore())
     }
