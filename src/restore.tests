@@ -1,5 +1,7 @@
 // Scenes in which the operator puts back a copy of the data.
-import server/scenarios { TestClient, kill, main_host, power_loss, send_sigterm, start }
+import server/scenarios {
+  TestClient, close, listen_at, run_command, kill, main_host, power_loss, send_sigterm, start,
+}
 import ./helpers {
   add_device, add_reader, begin_trial, put_password, read_to_end, result_json, sign_up, start_visit,
   with_server,
@@ -54,6 +56,23 @@ test "after a restore, each library's reader gets what would have been her 1,001
     kill()
     start_as_usual()
     expect sitters.map(sitter => sitter.deal()) == firsts.map(first => (first + 1_000) % supply)
+  })
+}
+
+test "a start that can't listen skips no sentences" with scenarios {
+  with_server(() => {
+    ada = new_sitter(sign_up("elm"))
+    first = ada.deal()
+    send_sigterm()
+    listen_at("another program", scenarios.port)
+    for _ in 0..3 {
+      failed = run_command("AFTER_RESTORE=1")
+      expect failed.exit_code == 1 and failed.stderr.contains("listen")
+    }
+
+    close("another program")
+    start_as_usual()
+    expect ada.deal() == (first + 1) % supply
   })
 }
 
