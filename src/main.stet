@@ -6,6 +6,7 @@
 // - A reader sees a sentence twice. `Deck.deal` never repeats, `State.rules` keeps her deck from
 //   going back, and the claims below let only a new trial turn a number into a sentence. A
 //   restore moves every deck on, and the same rules let no trial have a sentence that it skipped.
+// - Failed starts use up her sentences. `main` takes its port before it counts a restore.
 // - She's told a size that's smaller than one she read fluently. The claim on `Search` refuses
 //   that, and those in print.stet and advice.stet carry it to each device.
 // - She's told to set print that she never saw. The claims in trials.stet tie the print that's sent
@@ -40,6 +41,7 @@
 //   lists every table.
 
 import cores
+import net
 import settings
 import system
 import server/auth
@@ -112,6 +114,10 @@ fn main() {
   http_config.validate(host)
   with saved_state.Store = database.open(), settings.Given = settings.give(joining) {
     if is_after_restore {
+      // A start that can't listen has to skip nothing. Requests wait at the port until it's served.
+      // Port 0 can't be reserved, so it's only tried.
+      if port == 0 { _ = net.listen(host, port) }
+      config.reserve_port(host, port)
       database.change(rules.no_caller(), (state, _) => state.count_restore())
     }
 
