@@ -43,3 +43,116 @@ test "a read that's held back during a change of password gets no record" with s
     expect not ["Ada", "Bea", "tablet", "Inky"].any(word => reply.contains(word))
   })
 }
+
+// Gives the library some records, and returns a good request for each route that needs a token.
+fn good_requests(library: TestClient) -> List<Call> {
+  (ada, menu) = (add_reader(library), "/menus/{add_menu(library, inky)}")
+  device_id = add_device(library, ada, tablet)
+  for _ in 0..2 {
+    _ = read_to_end(library, start_visit(library, ada, device_id), 93)
+  }
+
+  visit = start_visit(library, ada, device_id)
+  (finished, _) = begin_trial(library, visit)
+  _ = library.post("{finished}/result", result_json(4_000))
+  (open, _) = begin_trial(library, visit)
+
+  (device, empty) = ("{ada}/devices/{device_id}", "\{}")
+  requests: List<(Text, Text, Text)> = [
+    ("POST", "/logout", empty),
+    ("DELETE", "/me", `{"password":"elm password"}`),
+    ("PUT", "/me/password", `{"old_password":"elm password","new_password":"three red acorns"}`),
+    ("POST", "/readers", `{"name":"Bea"}`),
+    ("GET", "/readers", empty),
+    ("PUT", ada, `{"name":"Bea"}`),
+    ("DELETE", ada, empty),
+    ("POST", "/menus", json.encode(inky)),
+    ("GET", "/menus", empty),
+    ("PUT", menu, json.encode(inky)),
+    ("DELETE", menu, empty),
+    ("POST", "{ada}/devices", device_json("spare", tablet)),
+    ("GET", "{ada}/devices", empty),
+    ("PUT", device, device_json("spare", tablet)),
+    ("DELETE", device, empty),
+    ("POST", "{ada}/visits", visit_json(device_id)),
+    ("GET", "{ada}/visits", empty),
+    ("GET", visit, empty),
+    ("DELETE", visit, empty),
+    ("POST", "{visit}/trials", empty),
+    ("POST", "{open}/result", result_json(4_000)),
+    ("PUT", "{finished}/result", result_json(5_000)),
+    ("POST", "{open}/interruption", empty),
+    ("GET", "{ada}/settings", empty),
+    ("GET", "{ada}/comparison", empty),
+  ]
+
+  // Only /join, /login and /healthz are left out.
+  expect requests.size == served_routes().size - 3
+  requests.map(((method, path, body)) => library.new_request(method, path, body))
+}
+
+// The server reads each of these in its own way. A large body is one that only some routes allow.
+type Body = small | chunked | large
+
+fn takes_large_body(call: Call) -> Bool {
+  call.path == "/me/password" or (call.path.starts_with("/menus") and call.method is "POST" | "PUT")
+}
+
+fn Body.fill(self, call: Call) -> Text {
+  if self is :large and takes_large_body(call) { call.body.pad_start(5_000) } else { call.body }
+}
+
+test "every route refuses a request that finishes arriving after its token was ended"
+    with scenarios {
+  set_time_limit(2m)
+  (body, logs_out) = (each(Body.all), each(true, false))
+  with_server(() => {
+    for call in good_requests(sign_up("elm")) {
+      wait(1h)  // Logins and changes of password are rate limited.
+      elm = log_in("elm")
+      late = elm.new_request(call.method, call.path, body.fill(call))
+      reply = send_late(late, body is :chunked, () => {
+        if logs_out {
+          expect elm.post("/logout", "").status() == 204
+        } else {
+          expect put_password(elm, "elm password", "elm password").status() == 200
+        }
+      })
+
+      expect (call.method, call.path, reply.status()) == (call.method, call.path, 401)
+    }
+  })
+}
+
+test "a late repeat of a write doesn't get the reply that was kept for it" with scenarios {
+  set_time_limit(2m)
+  body = each(Body.all)
+  with_server(() => {
+    for at, call in good_requests(sign_up("elm")) {
+      if call.method is "GET" | "DELETE" or call.path is "/logout" | "/me/password" { continue }
+      wait(1h)
+      elm = log_in("elm")
+      keyed = elm.with_header("idempotency-key", "key {at}")
+      repeated = keyed.new_request(call.method, call.path, body.fill(call))
+      _ = repeated.send()
+      reply = send_late(repeated, body is :chunked, () => {
+        expect put_password(elm, "elm password", "elm password").status() == 200
+      })
+
+      expect (call.method, call.path, reply.status()) == (call.method, call.path, 401)
+    }
+  })
+}
+
+test "a late request is served if its token is still good" with scenarios {
+  set_time_limit(2m)
+  body = each(Body.all)
+  with_server(() => {
+    elm = sign_up("elm")
+    for (method, sent, status) in [("POST", json.encode(inky), 201), ("GET", "\{}", 200)] {
+      call = elm.new_request(method, "/menus", sent)
+      reply = send_late(Call { ..call, body: body.fill(call) }, body is :chunked, () => wait(1s))
+      expect reply.status() == status and reply.contains("Inky")
+    }
+  })
+}
