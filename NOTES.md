@@ -18,8 +18,9 @@ None.
    shows that I'm fluent in print smaller than its largest.
 8. My settings are always print that I read fluently, on the visit that they name. That's each
    device's `print`, and rule 10 is for a `choice` from its menu.
-9. Once our password is changed, no earlier password or token opens our records. The limit is a
-   restore, which brings back the copy's passwords and logins.
+9. Once our password is changed, no request that finishes arriving afterwards opens our records with
+   an earlier password or token. The limit is a restore, which brings back the copy's passwords and
+   logins.
 10. What I'm told to pick is on my device's menu and looks at least as large as my size, and I read
     its spacing and colors together, fluently, on the visit that's named.
 11. If the menu has a large enough size, and a pair that I read fluently twice at my size, I get a

@@ -36,11 +36,11 @@ test "a read that's held back during a change of password gets no record" with s
     _ = read_to_end(elm, start_visit(elm, ada, device), 93)
     reply = send_late(elm.new_request("GET", route.replace("ADA", ada), "\{}"), false, () => {
       changed = put_password(elm, "elm password", "three red acorns")
-      _ = add_reader(as_user("elm").with_login(changed), "Bea")
+      _ = add_reader(as_user("elm").with_login(changed), "Dora")
     })
 
     expect reply.status() == 401
-    expect not ["Ada", "Bea", "tablet", "Inky"].any(word => reply.contains(word))
+    expect not ["Ada", "Dora", "tablet", "Inky"].any(word => reply.contains(word))
   })
 }
 
@@ -62,9 +62,9 @@ fn good_requests(library: TestClient) -> List<Call> {
     ("POST", "/logout", empty),
     ("DELETE", "/me", `{"password":"elm password"}`),
     ("PUT", "/me/password", `{"old_password":"elm password","new_password":"three red acorns"}`),
-    ("POST", "/readers", `{"name":"Bea"}`),
+    ("POST", "/readers", `{"name":"Dora"}`),
     ("GET", "/readers", empty),
-    ("PUT", ada, `{"name":"Bea"}`),
+    ("PUT", ada, `{"name":"Dora"}`),
     ("DELETE", ada, empty),
     ("POST", "/menus", json.encode(inky)),
     ("GET", "/menus", empty),

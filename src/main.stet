@@ -37,6 +37,8 @@
 //   accounts.tests sees that no route then saves anything for a stranger.
 // - A helper who has left still gets in. A new password ends every login in the same change, which
 //   accounts.tests tries with races, retries and crashes. A restore undoes that, as README.md says.
+//   `sign_in` refuses a request that was held back meanwhile, which late_requests.tests tries on
+//   every route.
 // - A library's records are kept after it leaves. `State.remove_member` won't compile until it
 //   lists every table.
 
@@ -94,8 +96,12 @@ fn add_routes(edit router: http.Router<Text>) {
   router.health("/healthz", () => true)
 }
 
+// A token can be ended while a body is on its way, so `:down` has the server read the body and ask
+// again. It doesn't wait for a body over the usual limit, so only a route that writes may allow one:
+// the store checks the token again as it saves.
 fn sign_in(request: http.SignInRequest) -> auth.SignIn<Text> {
-  members.identify_caller(request, database.members())
+  caller = members.identify_caller(request, database.members())
+  if caller is :known(_) and request.with_body() is none { :down } else { caller }
 }
 
 // HOSTS lists the names that the server answers to, and DATA is the folder for its data.
