@@ -6,7 +6,7 @@ import ./helpers {
   add_device, add_reader, begin_trial, put_password, read_to_end, result_json, sign_up, start_visit,
   with_server,
 }
-import ./reading/samples { tablet }
+import ./reading/samples { phrases_in, tablet }
 import ./reading/sentences { supply }
 
 type Backup = Map<Text, List<u8>>
@@ -56,6 +56,21 @@ test "after a restore, each library's reader gets what would have been her 1,001
     kill()
     start_as_usual()
     expect sitters.map(sitter => sitter.deal()) == firsts.map(first => (first + 1_000) % supply)
+  })
+}
+
+test "her visits before and after a restore have no phrase in common" with scenarios {
+  set_time_limit(2m)
+  with_server(() => {
+    elm = sign_up("elm")
+    sitters = List.filled_by(20, _ => new_sitter(elm))
+    before = sitters.map(sitter => read_to_end(elm, sitter.visit, 37))
+    start(["AFTER_RESTORE=1"])
+    for at, sitter in sitters {
+      second = start_visit(elm, sitter.reader, add_device(elm, sitter.reader, tablet))
+      seen = before[at] + read_to_end(elm, second, 37)
+      expect seen.size == 48 and Set.of(seen.flat_map(phrases_in)).size == 3 * 48
+    }
   })
 }
 

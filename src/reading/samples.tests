@@ -25,6 +25,12 @@ pub const inky = Menu {
   schemes: [light, dark],
 }
 
+// A sentence's person, deed and ending.
+pub fn phrases_in(sentence: Str) -> List<Text> {
+  words = sentence.words().list()
+  [words[..3], words[3..7], words[7..]].map(phrase => phrase.join(" "))
+}
+
 // How Ada reads on the tablet. She's recommended 37 pixels, `wide` and `yellow_on_black`.
 pub fn ada_reads(look: Look) -> (ReadingMs, MissedWords) {
   if look.font_px < 37 { return (14_000, 3) }
