@@ -1,5 +1,6 @@
 import codec
 import sha256
+import ./samples { phrases_in }
 
 test "a whole deck deals every sentence once, and then no more" {
   set_time_limit(120s)
@@ -23,14 +24,22 @@ test "every sentence has ten words, and 51 to 58 characters" {
   }
 }
 
-test "no phrase comes twice in 50 sentences" (first: SentenceNumber) {
-  var deck = Deck(first), seen = Set<Text>()
-  for _ in 0..50 {
-    words = text_of(deck.deal() else panic("the deck ran out")).words().list()
-    for phrase in [words[..3], words[3..7], words[7..]] { seen.add(phrase.join(" ")) }
-  }
+fn Deck.deal_phrases(edit self) -> List<Text> {
+  phrases_in(text_of(@deal() else panic("the deck ran out")))
+}
 
-  expect seen.size == 150
+test "no phrase comes twice in 50 sentences, with a restore anywhere or with none" (
+  first: SentenceNumber,
+) {
+  for restore_at in 0..=50 {
+    var deck = Deck(first), seen = Set<Text>()
+    for at in 0..50 {
+      if at == restore_at { deck = deck.as_of(1) }
+      seen.extend(deck.deal_phrases())
+    }
+
+    expect seen.size == 150
+  }
 }
 
 // Saved decks depend on which sentence each number stands for.
