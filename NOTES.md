@@ -51,7 +51,9 @@ None.
 - A sentence is sent once, and is used up even if its trial is interrupted or its visit is removed.
   So asking for a trial ignores `idempotency-key`, and discards the visit's open trial.
 - Sentences are in English, and have 51 to 58 characters. Each is three stock phrases, so a phrase
-  can come again in another sentence, but not within 50 sentences.
+  can come again in another sentence, but not within 50 sentences, even with one restore among them.
+- Restores that an older build counted still skip 1,000 each. If she hasn't been dealt a sentence
+  since, they skip at least 3,782 in all.
 - Sizes run from 0.2 to 1.6 logMAR. A size or a spacing is skipped if the screen has no room for a
   whole sentence in it. Settings are never shrunk to fit a device.
 - A visit keeps its screen and distance as they were when it began. If they were measured wrongly,

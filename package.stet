@@ -8,7 +8,7 @@ limits src/main.stet
   may edit ($DATA or data) including $MORE_DATA
   // A sentence is sent once, as its trial begins. Any other route would show it a second time.
   only src/trials may use src/reading/sentences.text_of
-  // A restore costs every library's readers 1,000 sentences, so no route may count one.
+  // A restore costs every library's readers 3,782 sentences, so no route may count one.
   only src/main may use src/state.State.count_restore
   // That would leave a change out of the proofs of State.rules.
   nobody may use saved_state.Tx.skip_proof

@@ -6,6 +6,8 @@
 // - A reader sees a sentence twice. `Deck.deal` never repeats, `State.rules` keeps her deck from
 //   going back, and the claims below let only a new trial turn a number into a sentence. A
 //   restore moves every deck on, and the same rules let no trial have a sentence that it skipped.
+// - She can guess print from phrases that she has just read. The order of the sentences and the
+//   size of a restore's skip keep them apart, which sentences.tests tries.
 // - Failed starts use up her sentences. `main` takes its port before it counts a restore.
 // - She's told a size that's smaller than one she read fluently. The claim on `Search` refuses
 //   that, and those in print.stet and advice.stet carry it to each device.
@@ -97,8 +99,8 @@ fn add_routes(edit router: http.Router<Text>) {
 }
 
 // A token can be ended while a body is on its way, so `:down` has the server read the body and ask
-// again. It doesn't wait for a body over the usual limit, so only a route that writes may allow one:
-// the store checks the token again as it saves.
+// again. It doesn't wait for a body over the usual limit, so only a route that writes may allow
+// one: the store checks the token again as it saves.
 fn sign_in(request: http.SignInRequest) -> auth.SignIn<Text> {
   caller = members.identify_caller(request, database.members())
   if caller is :known(_) and request.with_body() is none { :down } else { caller }

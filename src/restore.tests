@@ -42,7 +42,7 @@ fn new_sitter(library: TestClient) -> Sitter {
 // Returns the number of her next sentence.
 fn Sitter.deal(self) -> Int { begin_trial(@library, @visit).1.int_at("id") }
 
-test "after a restore, each library's reader gets what would have been her 1,001st sentence"
+test "after a restore, each library's reader gets what would have been her 3,783rd sentence"
     with scenarios {
   with_server(() => {
     sitters = ["elm", "oak"].map(name => new_sitter(sign_up(name)))
@@ -55,7 +55,7 @@ test "after a restore, each library's reader gets what would have been her 1,001
     restore(backup)
     kill()
     start_as_usual()
-    expect sitters.map(sitter => sitter.deal()) == firsts.map(first => (first + 1_000) % supply)
+    expect sitters.map(sitter => sitter.deal()) == firsts.map(first => (first + 3_782) % supply)
   })
 }
 
@@ -130,8 +130,8 @@ test "each start after a restore skips more, until she has none, but a newcomer 
     elm = sign_up("elm")
     ada = new_sitter(elm)
     first = ada.deal()
-    for _ in 0..226 { start(["AFTER_RESTORE=1"]) }
-    expect ada.deal() == (first + 226_001) % supply
+    for _ in 0..60 { start(["AFTER_RESTORE=1"]) }
+    expect ada.deal() == (first + 226_921) % supply
 
     start(["AFTER_RESTORE=1"])
     expect elm.post("{ada.visit}/trials", "").text_at("error") == "no_sentences_left"
@@ -139,7 +139,7 @@ test "each start after a restore skips more, until she has none, but a newcomer 
     bea = new_sitter(elm)
     her_first = bea.deal()
     start(["AFTER_RESTORE=1"])
-    expect bea.deal() == (her_first + 1_001) % supply
+    expect bea.deal() == (her_first + 3_783) % supply
   })
 }
 
@@ -153,7 +153,7 @@ test "whatever fails as it starts after a restore, every reader skips alike" wit
 
     // A start that's cut short is made again, and may have counted already.
     skipped = [0, 1].map(at => (sitters[at].deal() - firsts[at] - 1).floor_mod(supply))
-    expect skipped[0] == skipped[1] and skipped[0] >= 1_000 and skipped[0] % 1_000 == 0
+    expect skipped[0] == skipped[1] and skipped[0] >= 3_782 and skipped[0] % 3_782 == 0
   })
 }
 
@@ -189,7 +189,7 @@ test "in any order of events, no sentence comes twice, and only a restore skips 
         :back_up | :restore => {
           if event is :restore {
             restore(backup)
-            last = last_in_backup.map(number => number + 1_000)
+            last = last_in_backup.map(number => number + 3_782)
           }
 
           backup = back_up()

@@ -37,6 +37,7 @@ pub type State {
   pub visits: store.Table<(Text, Text, Text), Private<Visit>> = store.Table(),
   pub menus: store.Table<(Text, Text), Private<Menu>> = store.Table(),
   pub readonly restores: Restores = 0,
+  pub readonly full_restores: Restores = 0,  // not those of older builds, which skipped fewer
 }
 
 pub State is store.Tables
@@ -45,13 +46,14 @@ pub const database = saved_state.Database<State>.new()
 
 // Moves every reader's deck on, past what she may have seen since this data was copied.
 pub fn State.count_restore(edit self) {
-  claim @restores == old @restores + 1
+  claim @restores == old @restores + 1 and @full_restores == old @full_restores + 1
 
   @restores += 1
+  @full_restores += 1
 }
 
 // A reader's deck, less what restores have skipped. Her saved one may be behind.
-pub fn State.deck_of(self, reader: Reader) -> Deck { reader.deck.as_of(@restores) }
+pub fn State.deck_of(self, reader: Reader) -> Deck { reader.deck.as_of(@restores, @full_restores) }
 
 pub fn State.is_menu_in_use(self, library: Str, id: Str) -> Bool {
   @devices.count_by(it => it.menu, (library, id)) > 0
@@ -66,7 +68,7 @@ pub fn State.remove_member(edit self, edit tx: Tx, _member_id: Str) {
   claim every id: Text { not @is_menu_in_use(old tx.user_id, id) }
 
   // A new table won't compile until it's listed here.
-  State { readers: _, devices: _, visits: _, menus: _, restores: _ } = self
+  State { readers: _, devices: _, visits: _, menus: _, restores: _, full_restores: _ } = self
   _ = @readers.remove_range(:under(tx.user_id))
   _ = @devices.remove_range(:under(tx.user_id))
   _ = @visits.remove_range(:under(tx.user_id))
@@ -79,7 +81,7 @@ pub State is saved_state.Stored {
   // This runs after every change. If a rule is broken, nothing is saved.
   fn rules(before: State, after: State, edit tx: Tx) {
     // A new table won't compile until it's listed here.
-    State { readers, devices, visits, menus, restores } = after
+    State { readers, devices, visits, menus, restores, full_restores } = after
     library = copy tx.user_id
 
     // A rule has to look inside rows, and only those that the library owns can pass the rules
@@ -95,7 +97,9 @@ pub State is saved_state.Stored {
 
     kept_decks_move_on = tx.keeps_rule(
       "a reader's deck never goes back",
-      decks_move_on and restores >= before.restores,
+      decks_move_on
+        and restores >= before.restores
+        and Int(full_restores) - before.full_restores == Int(restores) - before.restores,
     )
     proved require kept_decks_move_on
 

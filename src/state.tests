@@ -190,10 +190,13 @@ test "a restore's skip can't be undone" {
   before.count_restore()
 
   var after = copy before
-  if each(true, false) {
-    after.restores = 0
-  } else {
-    after.readers.put(("elm", "0"), Private("elm", Reader { ..ada(), deck: Deck(0, restores: 1) }))
+  match each(0..3) {
+    0 => after.restores = 0
+    1 => after.full_restores = 0
+    else => after.readers.put(("elm", "0"), Private("elm", Reader {
+      ..ada(),
+      deck: Deck(0, restores: 1),
+    }))
   }
 
   saved_state.run_rules(before, after, edit tx)

@@ -7,6 +7,7 @@ import settings
 import web
 
 data Joined is Json { token: Text }
+data Made is Json { id: Text }
 data Print { font_px: Int }
 data Trial is Json { id: Int, print: Print }
 data Visit is Json { trials_completed: Int }
@@ -79,6 +80,7 @@ fn check_corrections(api: web.Client) {
 const before_side_tests = embed "before_side_tests/"
 
 const cy: Url = "/readers/0664975786c7d0a2ee31dcf35936838d"
+const her_last_trial = 57_770
 
 fn check_ordinary_visits(api: web.Client) {
   if api.get("{cy}/visits").text().count(`"side_test":false`) != 2 {
@@ -96,7 +98,18 @@ fn check_ordinary_visits(api: web.Client) {
   }
 }
 
+// A hundred of today's skips would leave her no sentences.
+fn check_old_restores(api: web.Client) {
+  id = api.post_json<Made>("{cy}/visits", `{"device_id":"0664975786cfa01e55c2c218784d4d77"}`).id
+  if api.post_json<Trial>("{cy}/visits/{id}/trials", "\{}").id != her_last_trial + 100_001 {
+    panic("the old restores didn't skip 1,000 each")
+  }
+}
+
 fn main() {
   with_old_data(before_corrections, check_corrections)
-  with_old_data(before_side_tests, check_ordinary_visits)
+  with_old_data(before_side_tests, api => {
+    check_ordinary_visits(api)
+    check_old_restores(api)
+  })
 }

@@ -128,7 +128,7 @@ fn main() {
   _ = exec.stop(start([exec.EnvVar { name: "AFTER_RESTORE", value: "1" }]), :kill, 0s)
   server = start()
   trial = api.post_json<Trial>("/readers/{reader}/visits/{next_visit}/trials", "\{}")
-  if trial.id != (first + 1_000) % 226_981 { panic("the restore didn't skip 1,000 sentences") }
+  if trial.id != (first + 3_782) % 226_981 { panic("the restore didn't skip 3,782 sentences") }
 
   // On Windows, :term is a kill.
   stopped = exec.stop(server, :term, 10s)

@@ -30,8 +30,13 @@ type Dealt = Int where 0 <= it <= supply
 // How many times the data has been put back from a copy.
 pub type Restores = u32
 
-// A copy doesn't know what she has been dealt since it was made, so a restore skips this many.
-const skipped_by_restore = 1_000
+// A copy doesn't know what she has been dealt since it was made, so a restore skips this many. Most
+// numbers would land on phrases that she has just read. A round and a lap move each list on by only
+// a few places, and each by a different number, so the phrases of a lost sentence are split up.
+const full_skip = count * count + count
+
+// What older builds skipped. A saved deck may not have caught up with their restores yet.
+const short_skip = 1_000
 
 // One reader's way through the sentences. Readers start at different places, so that one who has
 // overheard another's visit is unlikely to get the same sentences.
@@ -47,12 +52,23 @@ pub fn Deck.new(first: SentenceNumber, restores: Restores = 0) -> Deck { Deck { 
 
 // This deck as it stands after that many restores in all. A restore only adds to the count, and a
 // saved deck catches up when it's next dealt from, so one small change moves every reader on.
-pub fn Deck.as_of(self, restores: Restores) -> Deck {
+//
+// The latest `full_restores` each have a full skip. Those before have short ones, but together at
+// least a full one, to keep her phrases apart.
+pub fn Deck.as_of(self, restores: Restores, full_restores: Restores) -> Deck {
   claim result.first == @first and result.restores == max(@restores, restores)
-  claim result.dealt == min(@dealt + 1_000 * (result.restores - @restores), supply)
+  claim {
+    missed = Int(result.restores) - @restores
+    short = max(missed - full_restores, 0)
+    by_short = if 1 <= short <= 3 { 3_782 } else { 1_000 * short }
+    result.dealt == min(@dealt + by_short + 3_782 * (missed - short), supply)
+  }
 
   if restores <= @restores { return self }
-  skipped = Int(restores - @restores) * skipped_by_restore
+  missed = Int(restores - @restores)
+  full = min(missed, Int(full_restores))
+  var skipped = full * full_skip
+  if missed > full { skipped += max((missed - full) * short_skip, full_skip) }
   Deck { first: @first, dealt: min(@dealt + skipped, supply), restores }
 }
 

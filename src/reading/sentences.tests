@@ -34,11 +34,22 @@ test "no phrase comes twice in 50 sentences, with a restore anywhere or with non
   for restore_at in 0..=50 {
     var deck = Deck(first), seen = Set<Text>()
     for at in 0..50 {
-      if at == restore_at { deck = deck.as_of(1) }
+      if at == restore_at { deck = deck.as_of(1, 1) }
       seen.extend(deck.deal_phrases())
     }
 
     expect seen.size == 150
+  }
+}
+
+test "a sentence after a restore shares at most one phrase with any that was lost" (
+  first: SentenceNumber,
+) {
+  var lost = Deck(first), restored = Deck(first).as_of(1, 1)
+  unknown = List.filled_by(50, _ => lost.deal_phrases())
+  for _ in 0..50 {
+    dealt = restored.deal_phrases()
+    expect unknown.all(sentence => sentence.count(phrase => dealt.has(phrase)) <= 1)
   }
 }
 
