@@ -1,21 +1,10 @@
 import random
-import ./fluency { MissedWords, Reading, ReadingMs }
+import ./fluency { Reading, ReadingMs }
 import ./look { Colors, Spacing }
-import ./samples { ada_reads, dark, e_reader, inky, light, loose, tablet, tight }
+import ./samples { ada_reads, dark, e_reader, inky, light, loose, Outcome, run_search, tight }
 
 const airy = SpacingEntry { label: "Airy", spacing: :extra_wide }
 const sepia = SchemeEntry { label: "Sepia", colors: :brown_on_cream }
-
-// `read` is given a look and how many times she has read in it before.
-fn visit(read: fn(Look, Int) -> (ReadingMs, MissedWords)) -> Search {
-  var search = Search.start(tablet, :black_on_white) else panic("the tablet has room")
-  while search.next is some(step) {
-    (ms, missed_words) = read(step.look, search.readings.count(it => it.look == step.look))
-    search.record(ms, missed_words)
-  }
-
-  search
-}
 
 fn told(search: Search, menu: Menu, distance_mm: Millimeters = 350) -> Text {
   if search.recommended is none { return "no size" }
@@ -27,7 +16,17 @@ fn told(search: Search, menu: Menu, distance_mm: Millimeters = 350) -> Text {
   }
 }
 
-fn ada() -> Search { visit((look, _) => ada_reads(look)) }
+fn ada() -> Search { run_search((look, _) => ada_reads(look)) }
+
+// Ada's search, but with other numbers for her second reading in this spacing at her size.
+fn ada_with_second_reading(spacing: Spacing, second: Outcome) -> Search {
+  var times_read = 0
+  run_search((look, _) => {
+    if look != Look { font_px: 37, spacing, colors: :black_on_white } { return ada_reads(look) }
+    times_read += 1
+    if times_read == 2 { second } else { ada_reads(look) }
+  })
+}
 
 test "the size is the smallest that's large enough, or else she's told how close to hold it" {
   expect told(ada(), inky, 353) == "M Loose Dark 22"
@@ -55,7 +54,7 @@ test "a tie goes to the pair that she read first, whatever the menu's order" {
 }
 
 test "her recommended pair is kept, though another was a little faster" {
-  search = visit((look, _) => {
+  search = run_search((look, _) => {
     if look.font_px < 37 {
       (14_000, 3)
     } else if look.spacing is :wide {
@@ -72,23 +71,13 @@ test "her recommended pair is kept, though another was a little faster" {
 test "half a word a minute on average decides it, however often she read each" {
   (second_ms, verdict): (ReadingMs, Text) =
     each((3_970, "M Airy Light 19"), (3_990, "M Tight Light 25"))
-  search = visit((look, times) => {
-    if look.spacing is :extra_wide and times == 1 { (second_ms, 0) } else { ada_reads(look) }
-  })
-
+  search = ada_with_second_reading(:extra_wide, (second_ms, 0))
   expect told(search, Menu { ..inky, spacings: [tight, airy] }) == verdict
 }
 
 test "a reading that wasn't fluent counts in the average, and one fluent reading isn't enough" {
   slip = each(Spacing.normal, Spacing.extra_wide)
-  search = visit((look, times) => {
-    if look.font_px == 37 and look.spacing == slip and times == 1 {
-      (4_000, 2)
-    } else {
-      ada_reads(look)
-    }
-  })
-
+  search = ada_with_second_reading(slip, (4_000, 2))
   if slip is :normal {
     expect told(search, Menu { ..inky, spacings: [tight, airy] }) == "M Airy Light 19"
     expect told(search, Menu { ..inky, spacings: [tight] }) == "M Tight Light 25"
@@ -97,7 +86,8 @@ test "a reading that wasn't fluent counts in the average, and one fluent reading
   }
 }
 
-// The rest is the ticket's rule, worked out the slow way. It shares nothing with `choose`.
+// A plain model of what she should pick from a menu, as README.md and NOTES.md describe it. It's
+// worked out the slow way, and is kept apart from `choose` on purpose.
 
 fn words_a_minute(reading: Reading) -> Int { (10 - reading.missed_words) * 60_000 / reading.ms }
 
@@ -148,7 +138,7 @@ fn some_of<T: Copy>(edit rng: random.Rng, take items: List<T>) -> List<T> {
 test "an uneven reader is told just what a plain model tells her, for any menu" (seed: u32) {
   var rng = random.new(seed)
   needed_px = rng.below(90)
-  search = visit((look, _) => {
+  search = run_search((look, _) => {
     if look.font_px < needed_px { return (14_000, 3) }
     ([3_300, 3_970, 4_000, 4_000][rng.below(4)], [0, 0, 0, 0, 1, 2][rng.below(6)])
   })
