@@ -1,206 +1,178 @@
-import server/scenarios { Reply, TestClient }
-import ./helpers {
-  add_device, add_reader, badly, begin_trial, device_json, id_of, read_by_size, read_to_end,
-  result_json, sign_up, slowly, start_visit, well, with_server,
-}
-import ./reading/samples { phone, tablet }
+import server/scenarios { Reply }
+import ./helpers { add_device, device_json }
+import ./reading/look { Look }
+import ./reading/samples { badly, needs, Outcome, phone, slowly, slows_below, tablet, well }
 import ./reading/screen { convert, Screen }
+import ./test_reader { font_sizes_of, TestReader, TestVisit, with_reader }
 
 test "she gets settings for each of her devices, as they are now" with scenarios {
-  with_server(() => {
-    elm = sign_up("elm")
-    ada = add_reader(elm)
-    device = add_device(elm, ada, tablet)
-    _ = read_to_end(elm, start_visit(elm, ada, device), 37)
-    _ = add_device(elm, ada, phone, "phone")
+  with_reader(ada => {
+    _ = ada.start_visit().read_to_end(look => slows_below(37, look))
+    _ = add_device(ada.library, ada.path, phone, "phone")
 
-    settings = elm.get("{ada}/settings")
+    settings = ada.get("settings")
     expect settings.int_at("devices.0.print.font_px") == 37
     expect settings.text_at("devices.1.name") == "phone"
     expect settings.int_at("devices.1.print.font_px") == 34  // 33.3, rounded up
 
-    _ = elm.put("{ada}/devices/{device}", device_json("tablet", Screen {
+    _ = ada.library.put("{ada.path}/devices/{ada.tablet_id}", device_json("tablet", Screen {
       ..tablet,
       distance_mm: 800,
     }))
 
-    expect elm.get("{ada}/settings").int_at("devices.0.print.font_px") == 74
+    expect ada.get("settings").int_at("devices.0.print.font_px") == 74
   })
 }
 
 test "settings come from her latest visit to find a size, even if she stopped there"
     with scenarios {
-  with_server(() => {
-    elm = sign_up("elm")
-    ada = add_reader(elm)
-    device = add_device(elm, ada, tablet)
-    first = start_visit(elm, ada, device)
-    expect elm.get("{ada}/settings").text_at("error") == "size_not_tested"
-    _ = read_to_end(elm, first, 24)
+  with_reader(ada => {
+    first = ada.start_visit()
+    expect ada.get("settings").text_at("error") == "size_not_tested"
+    _ = first.read_to_end(look => slows_below(24, look))
 
-    second = start_visit(elm, ada, device)
-    expect elm.get("{ada}/settings?visit_id={id_of(second)}").text_at("error") == "size_not_tested"
-    while elm.get(second).text_at("stage") != "spacing" {
-      expect elm.get("{ada}/settings").int_at("devices.0.print.font_px") == 24
-      (trial, shown) = begin_trial(elm, second)
-      _ = elm.post(
-        "{trial}/result",
-        result_json(4_000, if shown.int_at("print.font_px") < 47 { 4 } else { 0 }),
-      )
+    second = ada.start_visit()
+    expect ada.get("settings?visit_id={second.id()}").text_at("error") == "size_not_tested"
+    while second.show().text_at("stage") != "spacing" {
+      expect ada.get("settings").int_at("devices.0.print.font_px") == 24
+      _ = second.read_one(look => (4_000, if look.font_px < 47 { 4 } else { 0 }))
     }
 
-    expect elm.get("{ada}/settings").int_at("devices.0.print.font_px") == 47
-    expect elm.get("{ada}/settings?visit_id={id_of(first)}").int_at("devices.0.print.font_px") == 24
+    expect ada.get("settings").int_at("devices.0.print.font_px") == 47
+    expect ada.get("settings?visit_id={first.id()}").int_at("devices.0.print.font_px") == 24
   })
 }
 
 test "once she can't read any size, an older visit's settings aren't offered" with scenarios {
-  with_server(() => {
-    elm = sign_up("elm")
-    ada = add_reader(elm)
-    device = add_device(elm, ada, tablet)
-    _ = read_to_end(elm, start_visit(elm, ada, device), 24)
-    later = start_visit(elm, ada, device)
-    _ = read_by_size(elm, later, (_, _) => (30_000, 9))
-    expect elm.get("{ada}/settings").text_at("error") == "no_fluent_size"
+  with_reader(ada => {
+    _ = ada.start_visit().read_to_end(look => slows_below(24, look))
+    later = ada.start_visit()
+    _ = later.read_to_end(_ => (30_000, 9))
+    expect ada.get("settings").text_at("error") == "no_fluent_size"
 
-    compared = elm.get("{ada}/comparison")
+    compared = ada.get("comparison")
     expect compared.json_at("size") == `{"trend":"unknown","percent":null}`
     expect compared.json_at("words_per_minute_change") == "null"
 
     // A good visit after that one has nothing to be compared with either.
-    _ = read_to_end(elm, start_visit(elm, ada, device), 93)
-    recovered = elm.get("{ada}/comparison")
+    _ = ada.start_visit().read_to_end(look => slows_below(93, look))
+    recovered = ada.get("comparison")
     expect recovered.json_at("size") == `{"trend":"unknown","percent":null}`
     expect recovered.json_at("words_per_minute_change") == "null"
   })
 }
 
 test "a reader who was fluent only once isn't told that she never was" with scenarios {
-  with_server(() => {
-    elm = sign_up("elm")
-    ada = add_reader(elm)
-    visit = start_visit(elm, ada, add_device(elm, ada, tablet))
-    _ = read_by_size(elm, visit, (_, done) => (4_000, if done == 0 { 0 } else { 2 }))
-    expect elm.get("{ada}/settings").text_at("message")
+  with_reader(ada => {
+    visit = ada.start_visit()
+    _ = visit.read_one(_ => well)
+    _ = visit.read_to_end(_ => (4_000, 2))
+    expect ada.get("settings").text_at("message")
       == "She wasn't fluent twice at any one size on that visit."
   })
 }
 
 test "her last two visits are compared, or any two that she names" with scenarios {
-  with_server(() => {
-    elm = sign_up("elm")
-    ada = add_reader(elm)
-    (on_tablet, on_phone) = (add_device(elm, ada, tablet), add_device(elm, ada, phone))
-    first = start_visit(elm, ada, on_tablet)
-    _ = read_to_end(elm, first, 19)
-    expect elm.get("{ada}/comparison").text_at("error") == "size_not_tested"
+  with_reader(ada => {
+    on_phone = add_device(ada.library, ada.path, phone)
+    first = ada.start_visit()
+    _ = first.read_to_end(look => slows_below(19, look))
+    expect ada.get("comparison").text_at("error") == "size_not_tested"
 
-    second = start_visit(elm, ada, on_tablet)
-    _ = read_to_end(elm, second, 30)
-    _ = start_visit(elm, ada, on_tablet)  // She leaves before reading anything.
-    _ = read_to_end(elm, start_visit(elm, ada, on_phone), 27, best_ms: 5_000)
+    second = ada.start_visit()
+    _ = second.read_to_end(look => slows_below(30, look))
+    _ = ada.start_visit()  // She leaves before reading anything.
+    _ = ada.start_visit(on_phone)
+      .read_to_end(look => (if look.font_px >= 27 { 5_000 } else { 10_000 }, 0))
 
-    latest = elm.get("{ada}/comparison")
-    expect latest.text_at("earlier.id") == id_of(second)
+    latest = ada.get("comparison")
+    expect latest.text_at("earlier.id") == second.id()
     expect latest.json_at("size") == `{"trend":"about_the_same","percent":100}`
     expect latest.int_at("words_per_minute_change") == -30
 
-    for query in ["earlier={id_of(first)}", "later={id_of(second)}"] {
-      expect elm.get("{ada}/comparison?{query}").json_at("size")
+    for query in ["earlier={first.id()}", "later={second.id()}"] {
+      expect ada.get("comparison?{query}").json_at("size")
         == `{"trend":"needs_larger","percent":157}`
     }
 
-    expect elm.get("{ada}/comparison?earlier={id_of(second)}&later={id_of(first)}").status() == 400
-    expect elm.get("{ada}/comparison?earlier={id_of(first)}&later={id_of(first)}").status() == 400
+    expect ada.get("comparison?earlier={second.id()}&later={first.id()}").status() == 400
+    expect ada.get("comparison?earlier={first.id()}&later={first.id()}").status() == 400
   })
 }
 
-// Completes a visit as a reader who slows down gradually in print under `needed_px`.
-fn read_with_need(library: TestClient, visit: Str, needed_px: Int) {
-  while library.get(visit).json_at("is_complete") == "false" {
-    (trial, shown) = begin_trial(library, visit)
-    font_px = min(shown.int_at("print.font_px"), needed_px)
-    _ = library.post("{trial}/result", result_json(3_000 * needed_px.pow(2) / font_px.pow(2)))
-  }
+// A reader who slows down gradually in print under a size.
+fn fades_below(size: Int, look: Look) -> Outcome {
+  (3_000 * size.pow(2) / min(look.font_px, size).pow(2), 0)
 }
 
 // Her sight doesn't change. The 93 pixels that she needs on the tablet are 112 on this phone, which
 // has room for only 70.
 test "a screen that's too small for her doesn't pass for better sight" with scenarios {
-  with_server(() => {
-    elm = sign_up("elm")
-    ada = add_reader(elm)
-    on_tablet = add_device(elm, ada, tablet)
-    on_phone = add_device(elm, ada, Screen { ..phone, distance_mm: 400 })
-    read_with_need(elm, start_visit(elm, ada, on_tablet), 93)
-    later = start_visit(elm, ada, on_phone)
-    read_with_need(elm, later, 112)
+  with_reader(ada => {
+    on_phone = add_device(ada.library, ada.path, Screen { ..phone, distance_mm: 400 })
+    _ = ada.start_visit().read_to_end(look => fades_below(93, look))
+    later = ada.start_visit(on_phone)
+    _ = later.read_to_end(look => fades_below(112, look))
 
-    expect elm.get("{ada}/comparison").json_at("size") == `{"trend":"unknown","percent":null}`
-    expect elm.get("{ada}/settings").json_at("visit.may_need_larger") == "true"
-    expect elm.get(later).json_at("may_need_larger") == "true"
+    expect ada.get("comparison").json_at("size") == `{"trend":"unknown","percent":null}`
+    expect ada.get("settings").json_at("visit.may_need_larger") == "true"
+    expect later.show().json_at("may_need_larger") == "true"
   })
 }
 
-// A reader who has been told 93 pixels on `tablet_visit`. Her phone has room for only 64, which
-// look like 75 on the tablet.
-data Told93 { path: Text, tablet_id: Text, phone_id: Text, tablet_visit: Text }
-
-fn with_reader_told_93(scene: fn(TestClient, Told93)) {
-  with_server(() => {
-    elm = sign_up("elm")
-    path = add_reader(elm)
-    tablet_id = add_device(elm, path, tablet)
-    phone_id = add_device(elm, path, Screen { ..phone, width_mm: 68 }, "phone")
-    tablet_visit = start_visit(elm, path, tablet_id)
-    _ = read_to_end(elm, tablet_visit, 93)
-    scene(elm, Told93 { path, tablet_id, phone_id, tablet_visit })
+// The scene is given a reader who has been told 93 pixels on her tablet, that visit, and the id of
+// her phone. The phone has room for only 64, which look like 75 on the tablet.
+fn with_reader_told_93(scene: fn(TestReader, TestVisit, Str)) {
+  with_reader(reader => {
+    on_phone = add_device(reader.library, reader.path, Screen { ..phone, width_mm: 68 }, "phone")
+    visit = reader.start_visit()
+    _ = visit.read_to_end(look => slows_below(93, look))
+    scene(reader, visit, on_phone)
   })
 }
 
-fn expect_settings(settings: Reply, visit: Str, tablet_px: Int, phone_px: Int) {
-  expect settings.text_at("visit.id") == id_of(visit)
+fn expect_settings(settings: Reply, visit: TestVisit, tablet_px: Int, phone_px: Int) {
+  expect settings.text_at("visit.id") == visit.id()
   expect settings.int_at("devices.0.print.font_px") == tablet_px
   expect settings.int_at("devices.1.print.font_px") == phone_px
 }
 
 test "a screen that's too small for her neither shrinks her settings nor withdraws them"
     with scenarios {
-  with_reader_told_93((elm, ada) => {
-    second = start_visit(elm, ada.path, ada.phone_id)
-    _ = read_by_size(elm, second, (font_px, _) => if font_px == 64 { slowly } else { badly })
-    expect elm.get(second).int_at("recommended.font_px") == 64
-    expect elm.get(second).json_at("may_need_larger") == "true"
-    expect_settings(elm.get("{ada.path}/settings"), ada.tablet_visit, 93, 81)
-    expect_settings(elm.get("{ada.path}/settings?visit_id={id_of(second)}"), second, 75, 64)
-    expect elm.get("{ada.path}/comparison").text_at("size.trend") == "unknown"
+  with_reader_told_93((ada, first, on_phone) => {
+    second = ada.start_visit(on_phone)
+    _ = second.read_to_end(look => if look.font_px == 64 { slowly } else { badly })
+    expect second.show().int_at("recommended.font_px") == 64
+    expect second.show().json_at("may_need_larger") == "true"
+    expect_settings(ada.get("settings"), first, 93, 81)
+    expect_settings(ada.get("settings?visit_id={second.id()}"), second, 75, 64)
+    expect ada.get("comparison").text_at("size.trend") == "unknown"
 
-    third = start_visit(elm, ada.path, ada.phone_id)
-    expect read_by_size(elm, third, (_, _) => badly) == [64, 64, 40, 40, 26, 26]
-    expect elm.get(third).json_at("recommended") == "null"
-    expect_settings(elm.get("{ada.path}/settings"), ada.tablet_visit, 93, 81)
-    expect elm.get("{ada.path}/comparison").text_at("later.id") == id_of(third)
+    third = ada.start_visit(on_phone)
+    expect font_sizes_of(third.read_to_end(_ => badly)) == [64, 64, 40, 40, 26, 26]
+    expect third.show().json_at("recommended") == "null"
+    expect_settings(ada.get("settings"), first, 93, 81)
+    expect ada.get("comparison").text_at("later.id") == third.id()
 
     // The third visit had room for the second's size, so it takes over from that one.
-    expect elm.delete(ada.tablet_visit).status() == 204
-    expect elm.get("{ada.path}/settings").text_at("error") == "no_fluent_size"
+    expect ada.library.delete(first.path).status() == 204
+    expect ada.get("settings").text_at("error") == "no_fluent_size"
   })
 }
 
 test "a small screen takes over if she's fluent below its largest print" with scenarios {
-  with_reader_told_93((elm, bea) => {
-    visit = start_visit(elm, bea.path, bea.phone_id)
-    _ = read_by_size(elm, visit, (font_px, _) => if font_px >= 32 { well } else { slowly })
-    expect_settings(elm.get("{bea.path}/settings"), visit, 38, 32)
+  with_reader_told_93((bea, _, on_phone) => {
+    visit = bea.start_visit(on_phone)
+    _ = visit.read_to_end(look => slows_below(32, look))
+    expect_settings(bea.get("settings"), visit, 38, 32)
   })
 }
 
 test "a visit that showed just her size takes over, even if it found none" with scenarios {
-  with_reader_told_93((elm, cy) => {
-    visit = start_visit(elm, cy.path, cy.tablet_id)
-    expect read_by_size(elm, visit, (_, _) => badly) == [93, 93, 59, 59, 37, 37]
-    expect elm.get("{cy.path}/settings").text_at("error") == "no_fluent_size"
+  with_reader_told_93((cy, _, _) => {
+    visit = cy.start_visit()
+    expect font_sizes_of(visit.read_to_end(_ => badly)) == [93, 93, 59, 59, 37, 37]
+    expect cy.get("settings").text_at("error") == "no_fluent_size"
   })
 }
 
@@ -217,39 +189,38 @@ type WhichScreen = Int where 0 <= it < 4
 
 // She needs print that looks like `needed_px` on the tablet. In smaller print she's slow, or else
 // misses words. She may leave before her size has been tested.
-data Sitting { on: WhichScreen, needed_px: u8, misses_words: Bool, leaves: Bool }
+data VisitOnScreen { on: WhichScreen, needed_px: u8, misses_words: Bool, leaves: Bool }
 
 test "a visit takes over her settings, unless it had no room for her size and found no smaller one" (
-  sittings: [Sitting; 6],
+  plans: [VisitOnScreen; 6],
 ) with scenarios {
   set_time_limit(2m)
-  with_server(() => {
-    elm = sign_up("elm")
-    ada = add_reader(elm)
-    devices = screens.map(screen => add_device(elm, ada, screen))
-    for sitting in sittings {
-      before = elm.get("{ada}/settings")
-      visit = start_visit(elm, ada, devices[sitting.on])
-      if sitting.leaves {
-        _ = elm.post("{begin_trial(elm, visit).0}/result", result_json(4_000))
-        expect elm.get("{ada}/settings").body == before.body
+  with_reader(ada => {
+    devices =
+      [ada.tablet_id] + screens[1..].map(screen => add_device(ada.library, ada.path, screen))
+    for plan in plans {
+      before = ada.get("settings")
+      visit = ada.start_visit(devices[plan.on])
+      if plan.leaves {
+        _ = visit.read_one(_ => well)
+        expect ada.get("settings").body == before.body
         continue
       }
 
-      needed_px = convert(sitting.needed_px % 128, tablet, screens[sitting.on])
-      shown = read_by_size(elm, visit, (font_px, _) => {
-        if font_px >= needed_px { well } else if sitting.misses_words { badly } else { slowly }
-      })
+      needed_px = convert(plan.needed_px % 128, tablet, screens[plan.on])
+      shown = font_sizes_of(visit.read_to_end(look => {
+        if plan.misses_words { needs(needed_px, look) } else { slows_below(needed_px, look) }
+      }))
 
-      found = elm.get(visit)
+      found = visit.show()
       has_size = found.json_at("recommended") != "null"
       has_no_room =
-        before.status() == 200 and shown[0] < before.int_at("devices.{sitting.on}.print.font_px")
-      after = elm.get("{ada}/settings")
+        before.status() == 200 and shown[0] < before.int_at("devices.{plan.on}.print.font_px")
+      after = ada.get("settings")
       if has_no_room and not (has_size and found.int_at("recommended.font_px") < shown[0]) {
         expect after.body == before.body
       } else if has_size {
-        expect after.text_at("visit.id") == id_of(visit)
+        expect after.text_at("visit.id") == visit.id()
       } else {
         expect after.text_at("error") == "no_fluent_size"
       }
@@ -260,30 +231,21 @@ test "a visit takes over her settings, unless it had no room for her size and fo
 // Before each of her readings, `interruptions` says how many trials are begun and never finished.
 test "interruptions change nothing about what she's shown or told" (interruptions: [u8; 23])
     with scenarios {
-  with_server(() => {
-    elm = sign_up("elm")
-    ada = add_reader(elm)
-    device = add_device(elm, ada, tablet)
-    (calm, noisy) = (start_visit(elm, ada, device), start_visit(elm, ada, device))
+  with_reader(ada => {
+    (calm, noisy) = (ada.start_visit(), ada.start_visit())
     for count in interruptions {
       for i in 0..count % 3 {
-        (trial, _) = begin_trial(elm, noisy)
-        if i == 1 { _ = elm.post("{trial}/interruption", "") }
+        trial = noisy.begin_trial()
+        if i == 1 { _ = ada.library.post("{trial.path}/interruption", "") }
       }
 
-      prints = [calm, noisy].map(visit => {
-        (trial, shown) = begin_trial(elm, visit)
-        _ = elm.post(
-          "{trial}/result",
-          result_json(if shown.int_at("print.font_px") < 30 { 8_000 } else { 4_000 }),
-        )
-        shown.json_at("print")
-      })
-
+      prints = [calm, noisy].map(
+        visit => visit.read_one(look => slows_below(30, look)).shown.json_at("print")
+      )
       expect prints[0] == prints[1]
     }
 
-    expect elm.get(noisy).json_at("is_complete") == "true"
-    expect elm.get(noisy).json_at("recommended") == elm.get(calm).json_at("recommended")
+    expect noisy.show().json_at("is_complete") == "true"
+    expect noisy.show().json_at("recommended") == calm.show().json_at("recommended")
   })
 }

@@ -1,78 +1,39 @@
 // Scenes in which a reader's settings say what to pick from a menu.
 import json
-import server/scenarios { Reply, TestClient, kill, start }
-import ./helpers {
-  add_device, add_menu, add_reader, badly, begin_trial, device_json, look_of, read_by_size,
-  result_json, sign_up, start_visit, well, with_server,
-}
+import server/scenarios { kill, start }
+import ./helpers { add_device, add_menu, after_print, device_json, picked }
 import ./reading/menu { Menu, SchemeEntry, SizeEntry, SpacingEntry }
-import ./reading/samples { ada_reads, dark, e_reader, inky, light, loose, tablet, tight }
+import ./reading/samples { ada_reads, dark, e_reader, inky, light, loose, needs, tight }
 import ./reading/screen { Millimeters, Screen }
+import ./test_reader { TestReader, TestVisit, with_reader }
 
-// Ada, after a visit on her tablet. Her second device is an e-reader, whose menu is Inky.
-data Ada {
-  library: TestClient,
-  path: Text,
-  menu_id: Text,
-  tablet_id: Text,
-  e_reader_id: Text,
-  visit_id: Text,
-}
+// Ada's second device, whose menu is Inky.
+data EReader { id: Text, menu_id: Text }
 
-// Returns the prints that she was shown.
-fn read_as_ada(library: TestClient, visit: Str) -> List<Text> {
-  var prints = List<Text>()
-  loop {
-    (trial, shown) = begin_trial(library, visit)
-    prints.push(shown.json_at("print"))
-    (ms, missed_words) = ada_reads(look_of(shown))
-    reply = library.post("{trial}/result", result_json(ms, missed_words))
-    if reply.json_at("is_complete") == "true" { return prints }
-  }
-}
-
-fn with_ada(scene: fn(Ada)) {
-  with_server(() => {
-    library = sign_up("elm")
-    (path, menu_id) = (add_reader(library), add_menu(library, inky))
-    tablet_id = add_device(library, path, tablet)
-    e_reader_id = add_device(library, path, e_reader, "e-reader", menu_id)
-    visit = start_visit(library, path, tablet_id)
-    _ = read_as_ada(library, visit)
-    visit_id = library.get(visit).text_at("id")
-    scene(Ada { library, path, menu_id, tablet_id, e_reader_id, visit_id })
+// The scene is given Ada, her e-reader, and the visit that she has completed on her tablet.
+fn with_e_reader(scene: fn(TestReader, EReader, TestVisit)) {
+  with_reader(ada => {
+    menu_id = add_menu(ada.library, inky)
+    id = add_device(ada.library, ada.path, e_reader, "e-reader", menu_id)
+    visit = ada.start_visit()
+    _ = visit.read_to_end(ada_reads)
+    scene(ada, EReader { id, menu_id }, visit)
   })
 }
 
-fn Ada.settings(self, query: Str = "") -> Reply { @library.get("{@path}/settings{query}") }
-
-fn Ada.change_menu(self, menu: Menu) {
-  expect @library.put("/menus/{@menu_id}", json.encode(menu)).status() == 200
+fn change_menu(ada: TestReader, device: EReader, menu: Menu) {
+  expect ada.library.put("/menus/{device.menu_id}", json.encode(menu)).status() == 200
 }
 
-fn Ada.hold_at(self, distance_mm: Millimeters) {
-  body = device_json("e-reader", Screen { ..e_reader, distance_mm }, @menu_id)
-  expect @library.put("{@path}/devices/{@e_reader_id}", body).status() == 200
-}
-
-// The JSON of whatever follows a device's `print`.
-fn after_print(settings: Reply, device: Int = 1) -> Text {
-  print = settings.json_at("devices.{device}.print")
-  rest = settings.json_at("devices.{device}").cut_text(print).1 else panic("it has a print")
-  rest.trim_prefix(",").trim_suffix("}")
-}
-
-fn picked(settings: Reply, device: Int = 1) -> Text {
-  expect not after_print(settings, device).contains("problem")
-  at = "devices.{device}.choice"
-  labels = ["size", "spacing", "scheme"].map(list => settings.text_at("{at}.{list}.label"))
-  "{labels.join(" ")} {settings.int_at("{at}.characters_per_line")}"
+fn hold_at(ada: TestReader, device: EReader, distance_mm: Millimeters) {
+  body = device_json("e-reader", Screen { ..e_reader, distance_mm }, device.menu_id)
+  expect ada.library.put("{ada.path}/devices/{device.id}", body).status() == 200
 }
 
 test "a device with a menu gets a choice beside its print, from the menu as it is now"
     with scenarios {
-  with_ada(ada => {
-    settings = ada.settings()
+  with_e_reader((ada, device, _) => {
+    settings = ada.get("settings")
     print = json.parse(settings.json_at("devices.1.print"))
     expect print.at("font_px").int() == 77 and print.at("characters_per_line").int() == 21
     expect print.at("spacing").text() == "wide" and print.at("colors").text() == "yellow_on_black"
@@ -86,82 +47,80 @@ test "a device with a menu gets a choice beside its print, from the menu as it i
       ].join(",")
 
     amber = SchemeEntry { label: "Amber", colors: :yellow_on_black }
-    ada.change_menu(Menu { ..inky, schemes: [light, dark, amber] })
-    expect picked(ada.settings()) == "M Loose Amber 22"
+    change_menu(ada, device, Menu { ..inky, schemes: [light, dark, amber] })
+    expect picked(ada.get("settings")) == "M Loose Amber 22"
     kill()
     start([])
-    expect picked(ada.settings()) == "M Loose Amber 22"
+    expect picked(ada.get("settings")) == "M Loose Amber 22"
 
-    _ = ada.library.put("{ada.path}/devices/{ada.e_reader_id}", device_json("e-reader", e_reader))
-    expect after_print(ada.settings()) == ""
-    expect ada.settings().json_at("devices.1.print") == settings.json_at("devices.1.print")
+    _ = ada.library.put("{ada.path}/devices/{device.id}", device_json("e-reader", e_reader))
+    expect after_print(ada.get("settings")) == ""
+    expect ada.get("settings").json_at("devices.1.print") == settings.json_at("devices.1.print")
   })
 }
 
 test "the size follows the device's distance, until the menu has none that's large enough"
     with scenarios {
-  with_ada(ada => {
-    _ = add_device(ada.library, ada.path, e_reader, "spare", ada.menu_id)
+  with_e_reader((ada, device, _) => {
+    _ = add_device(ada.library, ada.path, e_reader, "spare", device.menu_id)
     for (mm, choice) in [
       (353, "M Loose Dark 22"),
       (354, "L Loose Dark 17"),
       (458, "L Loose Dark 17"),
     ] {
-      ada.hold_at(mm)
-      expect picked(ada.settings()) == choice
+      hold_at(ada, device, mm)
+      expect picked(ada.get("settings")) == choice
     }
 
     for (mm, font_px) in [(459, 101), (500, 109)] {
-      ada.hold_at(mm)
-      settings = ada.settings()
+      hold_at(ada, device, mm)
+      settings = ada.get("settings")
       expect settings.status() == 200
       expect after_print(settings) == `"problem":"sizes_too_small","hold_within_mm":458`
       expect [0, 1].map(at => settings.int_at("devices.{at}.print.font_px")) == [37, font_px]
       expect picked(settings, device: 2) == "M Loose Dark 22"
     }
 
-    ada.change_menu(Menu { ..inky, sizes: [SizeEntry { label: "Tiny", font_px: 2 }] })
-    expect after_print(ada.settings()) == `"problem":"sizes_too_small"`
+    change_menu(ada, device, Menu { ..inky, sizes: [SizeEntry { label: "Tiny", font_px: 2 }] })
+    expect after_print(ada.get("settings")) == `"problem":"sizes_too_small"`
   })
 }
 
 test "the spacing and scheme are a pair that she read fluently, or else that's the problem"
     with scenarios {
-  with_ada(ada => {
-    ada.change_menu(Menu { ..inky, spacings: [tight] })
-    expect picked(ada.settings()) == "M Tight Light 25"
+  with_e_reader((ada, device, _) => {
+    change_menu(ada, device, Menu { ..inky, spacings: [tight] })
+    expect picked(ada.get("settings")) == "M Tight Light 25"
 
     airy = SpacingEntry { label: "Airy", spacing: :extra_wide }
-    ada.change_menu(Menu { ..inky, spacings: [airy, tight], schemes: [light] })
-    expect picked(ada.settings()) == "M Tight Light 25"
+    change_menu(ada, device, Menu { ..inky, spacings: [airy, tight], schemes: [light] })
+    expect picked(ada.get("settings")) == "M Tight Light 25"
 
     sepia = SchemeEntry { label: "Sepia", colors: :brown_on_cream }
     for (spacing, scheme) in [(tight, dark), (loose, sepia)] {
-      ada.change_menu(Menu { ..inky, spacings: [spacing], schemes: [scheme] })
+      change_menu(ada, device, Menu { ..inky, spacings: [spacing], schemes: [scheme] })
       for mm in [350, 500] {
-        ada.hold_at(mm)
-        expect after_print(ada.settings()) == `"problem":"no_fluent_look"`
+        hold_at(ada, device, mm)
+        expect after_print(ada.get("settings")) == `"problem":"no_fluent_look"`
       }
     }
   })
 }
 
 test "a choice comes from the same visit as the print" with scenarios {
-  with_ada(ada => {
-    second = start_visit(ada.library, ada.path, ada.tablet_id)
-    _ = read_by_size(ada.library, second, (font_px, _) => if font_px >= 47 { well } else { badly })
-    expect picked(ada.settings()) == "L Tight Light 19"
-    expect picked(ada.settings("?visit_id={ada.visit_id}")) == "M Loose Dark 22"
+  with_e_reader((ada, _, first) => {
+    _ = ada.start_visit().read_to_end(look => needs(47, look))
+    expect picked(ada.get("settings")) == "L Tight Light 19"
+    expect picked(ada.get("settings?visit_id={first.id()}")) == "M Loose Dark 22"
   })
 }
 
 test "a menu has no effect on a visit's trials or its comparison" with scenarios {
-  with_ada(ada => {
+  with_e_reader((ada, device, first) => {
     plain = add_device(ada.library, ada.path, e_reader)
-    outcomes = [plain, ada.e_reader_id].map(device => {
-      visit = start_visit(ada.library, ada.path, device)
-      prints = read_as_ada(ada.library, visit)
-      compared = ada.library.get("{ada.path}/comparison?earlier={ada.visit_id}")
+    outcomes = [plain, device.id].map(id => {
+      prints = ada.start_visit(id).read_to_end(ada_reads).map(it => it.shown.json_at("print"))
+      compared = ada.get("comparison?earlier={first.id()}")
       (prints, compared.json_at("later.recommended"), compared.json_at("size"))
     })
 

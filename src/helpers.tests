@@ -112,20 +112,19 @@ pub fn read_to_end(
 pub type Outcome = (Int, Int)
 
 pub const well: Outcome = (4_000, 0)
-pub const slowly: Outcome = (8_000, 0)
 pub const badly: Outcome = (14_000, 3)
 
-// Completes a visit. `read` is given a font size and the number of readings so far. Returns the
-// sizes that she was shown before the comparisons.
-pub fn read_by_size(library: TestClient, visit: Str, read: fn(Int, Int) -> Outcome) -> List<Int> {
-  var sizes = List<Int>(), done = 0
-  loop {
-    (trial, shown) = begin_trial(library, visit)
-    font_px = shown.int_at("print.font_px")
-    if shown.text_at("stage").starts_with("size_") { sizes.push(font_px) }
-    (reading_ms, missed_words) = read(font_px, done)
-    reply = library.post("{trial}/result", result_json(reading_ms, missed_words))
-    if reply.json_at("is_complete") == "true" { return sizes }
-    done += 1
-  }
+// The JSON of whatever follows a device's `print` in her settings.
+pub fn after_print(settings: Reply, device: Int = 1) -> Text {
+  print = settings.json_at("devices.{device}.print")
+  rest = settings.json_at("devices.{device}").cut_text(print).1 else panic("it has a print")
+  rest.trim_prefix(",").trim_suffix("}")
+}
+
+// The labels of a device's choice, and its characters per line, as in "M Loose Dark 22".
+pub fn picked(settings: Reply, device: Int = 1) -> Text {
+  expect not after_print(settings, device).contains("problem")
+  at = "devices.{device}.choice"
+  labels = ["size", "spacing", "scheme"].map(list => settings.text_at("{at}.{list}.label"))
+  "{labels.join(" ")} {settings.int_at("{at}.characters_per_line")}"
 }
