@@ -2,7 +2,6 @@
 import json
 import server/scenarios { Reply, TestClient, anonymous, as_user }
 import ./main
-import ./reading/look { Colors, Look, Spacing }
 import ./reading/menu { Menu }
 import ./reading/screen { Screen }
 
@@ -56,34 +55,12 @@ pub fn start_visit(library: TestClient, reader: Str, device_id: Str) -> Text {
   "{reader}/visits/{library.post("{reader}/visits", visit_json(device_id)).text_at("id")}"
 }
 
-// Starts a visit in `colors`, and returns its path.
-pub fn start_visit_in(
-  library: TestClient,
-  reader: Str,
-  device_id: Str,
-  colors: Colors,
-  is_side_test: Bool = false,
-) -> Text {
-  var body = json.object().put("device_id", device_id).put("colors", colors)
-  if is_side_test { body = body.put("side_test", true) }
-  "{reader}/visits/{library.post("{reader}/visits", body.finish()).text_at("id")}"
-}
-
 pub fn id_of(path: Str) -> Str { path.cut_last('/').1 else panic("that isn't a path") }
 
 // Returns the new trial's path, and the reply that has its sentence and print.
 pub fn begin_trial(library: TestClient, visit: Str) -> (Text, Reply) {
   reply = library.post("{visit}/trials", "")
   ("{visit}/trials/{reply.int_at("id")}", reply)
-}
-
-// The look of a trial that has just begun.
-pub fn look_of(shown: Reply) -> Look {
-  Look {
-    font_px: shown.int_at("print.font_px"),
-    spacing: json.decode<Spacing>(shown.json_at("print.spacing")),
-    colors: json.decode<Colors>(shown.json_at("print.colors")),
-  }
 }
 
 pub fn result_json(reading_ms: Int, missed_words: Int = 0) -> Text {
@@ -107,12 +84,6 @@ pub fn read_to_end(
     if reply.json_at("is_complete") == "true" { return seen }
   }
 }
-
-// A reading time and a count of missed words.
-pub type Outcome = (Int, Int)
-
-pub const well: Outcome = (4_000, 0)
-pub const badly: Outcome = (14_000, 3)
 
 // The JSON of whatever follows a device's `print` in her settings.
 pub fn after_print(settings: Reply, device: Int = 1) -> Text {

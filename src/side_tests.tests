@@ -1,13 +1,11 @@
 // Scenes in which a reader is tested in other colors, for the sake of one device.
 import json
-import server/scenarios { Reply, TestClient, kill, start }
-import ./helpers {
-  add_device, add_menu, add_reader, badly, begin_trial, id_of, look_of, result_json, sign_up,
-  start_visit_in, well, with_server,
-}
+import server/scenarios { Reply, kill, start }
+import ./helpers { add_device, add_menu, picked }
 import ./reading/look { Colors }
 import ./reading/menu { Menu, SchemeEntry, SizeEntry }
-import ./reading/samples { e_reader, tablet, tight }
+import ./reading/samples { e_reader, needs, tight }
+import ./test_reader { TestReader, with_reader }
 
 const cream_only = Menu {
   name: "Cream only",
@@ -18,40 +16,33 @@ const cream_only = Menu {
 
 const no_trend = `{"trend":"unknown","percent":null}`
 
-// A reader whose visits are on her tablet. Her second device is an e-reader with that menu.
-data Sitter { library: TestClient, path: Text, tablet_id: Text }
-
-fn new_sitter(library: TestClient) -> Sitter {
-  path = add_reader(library)
-  tablet_id = add_device(library, path, tablet)
-  _ = add_device(library, path, e_reader, "e-reader", add_menu(library, cream_only))
-  Sitter { library, path, tablet_id }
+// The reader's second device is an e-reader with that menu.
+fn with_cream_e_reader(scene: fn(TestReader)) {
+  with_reader(reader => {
+    menu_id = add_menu(reader.library, cream_only)
+    _ = add_device(reader.library, reader.path, e_reader, "e-reader", menu_id)
+    scene(reader)
+  })
 }
 
 // Completes a visit, and returns its id. She needs `needed_px`, and at least 74 in brown on cream.
-fn Sitter.visit(self, colors: Colors, needed_px: Int, is_side_test: Bool = false) -> Text {
-  visit = start_visit_in(@library, @path, @tablet_id, colors, is_side_test)
-  loop {
-    (trial, shown) = begin_trial(@library, visit)
-    look = look_of(shown)
-    can_read = look.font_px >= needed_px and (look.colors != :brown_on_cream or look.font_px >= 74)
-    (ms, missed_words) = if can_read { well } else { badly }
-    reply = @library.post("{trial}/result", result_json(ms, missed_words))
-    if reply.json_at("is_complete") == "true" { return id_of(visit) }
-  }
-}
+fn TestReader.visit_in(self, colors: Colors, needed_px: Int, is_side_test: Bool = false) -> Text {
+  visit = @start_visit(colors: colors, is_side_test: is_side_test)
+  _ = visit.read_to_end(look => {
+    needs(if look.colors is :brown_on_cream { max(needed_px, 74) } else { needed_px }, look)
+  })
 
-fn Sitter.get(self, rest: Str) -> Reply { @library.get("{@path}/{rest}") }
+  visit.id()
+}
 
 fn font_sizes(settings: Reply) -> List<Int> {
   [0, 1].map(at => settings.int_at("devices.{at}.print.font_px"))
 }
 
 test "a side test gives one device a choice, and leaves her settings as they were" with scenarios {
-  with_server(() => {
-    ada = new_sitter(sign_up("elm"))
-    first = ada.visit(:black_on_white, 37)
-    side = ada.visit(:brown_on_cream, 74, is_side_test: true)
+  with_cream_e_reader(ada => {
+    first = ada.visit_in(:black_on_white, 37)
+    side = ada.visit_in(:brown_on_cream, 74, is_side_test: true)
     for _ in 0..2 {
       shown = ada.get("visits/{side}")
       expect shown.int_at("trials_completed") == 21 and shown.int_at("recommended.font_px") == 74
@@ -64,9 +55,7 @@ test "a side test gives one device a choice, and leaves her settings as they wer
 
       named = ada.get("settings?visit_id={side}")
       expect font_sizes(named) == [74, 153]
-      expect ["size", "spacing", "scheme"].map(it => named.text_at("devices.1.choice.{it}.label"))
-        == ["XL", "Tight", "Cream"]
-      expect named.int_at("devices.1.choice.characters_per_line") == 12
+      expect picked(named) == "XL Tight Cream 12"
 
       listed = ada.get("visits")
       expect [0, 1].map(at => listed.json_at("visits.{at}.side_test")) == ["true", "false"]
@@ -77,15 +66,14 @@ test "a side test gives one device a choice, and leaves her settings as they wer
 }
 
 test "a comparison passes over a side test, unless it's named" with scenarios {
-  with_server(() => {
-    ada = new_sitter(sign_up("elm"))
-    first = ada.visit(:black_on_white, 37)
-    side = ada.visit(:brown_on_cream, 74, is_side_test: true)
+  with_cream_e_reader(ada => {
+    first = ada.visit_in(:black_on_white, 37)
+    side = ada.visit_in(:brown_on_cream, 74, is_side_test: true)
     refused = ada.get("comparison")
     expect refused.status() == 409 and refused.text_at("error") == "size_not_tested"
     expect ada.get("comparison?earlier={first}&later={side}").json_at("size") == no_trend
 
-    third = ada.visit(:black_on_white, 59)
+    third = ada.visit_in(:black_on_white, 59)
     expect font_sizes(ada.get("settings"))[0] == 59
     for query in ["", "?later={third}"] {
       compared = ada.get("comparison{query}")
@@ -93,16 +81,15 @@ test "a comparison passes over a side test, unless it's named" with scenarios {
       expect compared.json_at("size") == `{"trend":"needs_larger","percent":159}`
     }
 
-    again = ada.visit(:brown_on_cream, 74, is_side_test: true)
+    again = ada.visit_in(:brown_on_cream, 74, is_side_test: true)
     expect ada.get("comparison?earlier={side}&later={again}").json_at("size")
       == `{"trend":"about_the_same","percent":100}`
   })
 }
 
 test "a side test that finds no size doesn't withdraw her settings" with scenarios {
-  with_server(() => {
-    bea = new_sitter(sign_up("elm"))
-    side = bea.visit(:brown_on_cream, 94, is_side_test: true)
+  with_cream_e_reader(bea => {
+    side = bea.visit_in(:brown_on_cream, 94, is_side_test: true)
     shown = bea.get("visits/{side}")
     expect shown.int_at("trials_completed") == 6 and shown.json_at("recommended") == "null"
     for (query, code) in [("", "size_not_tested"), ("?visit_id={side}", "no_fluent_size")] {
@@ -110,15 +97,14 @@ test "a side test that finds no size doesn't withdraw her settings" with scenari
       expect refused.status() == 409 and refused.text_at("error") == code
     }
 
-    _ = bea.visit(:black_on_white, 37)
-    _ = bea.visit(:brown_on_cream, 94, is_side_test: true)
+    _ = bea.visit_in(:black_on_white, 37)
+    _ = bea.visit_in(:brown_on_cream, 94, is_side_test: true)
     expect font_sizes(bea.get("settings"))[0] == 37
   })
 }
 
 test "side_test is true or false" with scenarios {
-  with_server(() => {
-    bea = new_sitter(sign_up("elm"))
+  with_cream_e_reader(bea => {
     for (value, status) in [("true", 201), ("false", 201), (`"yes"`, 400), ("1", 400)] {
       body = `{"device_id":` + json.quote(bea.tablet_id) + `,"side_test":` + value + "}"
       reply = bea.library.post("{bea.path}/visits", body)
@@ -129,28 +115,26 @@ test "side_test is true or false" with scenarios {
 }
 
 test "needing larger print in other colors doesn't pass for worse sight" with scenarios {
-  with_server(() => {
-    cy = new_sitter(sign_up("elm"))
-    _ = cy.visit(:black_on_white, 37)
-    _ = cy.visit(:brown_on_cream, 74)
+  with_cream_e_reader(cy => {
+    _ = cy.visit_in(:black_on_white, 37)
+    _ = cy.visit_in(:brown_on_cream, 74)
     expect cy.get("comparison").json_at("size") == no_trend
   })
 }
 
 // She may need more than the tablet has room for.
 type NeededPx = Int where 10 <= it <= 110
-data Sitting { colors: Colors, needed_px: NeededPx, is_side_test: Bool }
+data VisitInColors { colors: Colors, needed_px: NeededPx, is_side_test: Bool }
 
 test "among any visits, what she's told is the same without the side tests that she doesn't name" (
-  sittings: [Sitting; 5],
+  plans: [VisitInColors; 5],
 ) with scenarios {
   set_time_limit(2m)
-  with_server(() => {
-    ada = new_sitter(sign_up("elm"))
+  with_cream_e_reader(ada => {
     var questions: List<Text> = ["settings", "comparison"], side_tests = List<Text>()
-    for sitting in sittings {
-      id = ada.visit(sitting.colors, sitting.needed_px, sitting.is_side_test)
-      if sitting.is_side_test {
+    for plan in plans {
+      id = ada.visit_in(plan.colors, plan.needed_px, plan.is_side_test)
+      if plan.is_side_test {
         side_tests.push(id)
       } else {
         questions += ["settings?visit_id={id}", "comparison?earlier={id}", "comparison?later={id}"]

@@ -36,6 +36,9 @@ pub fn TestReader.start_visit(
 
 pub data TestVisit { library: TestClient, path: Text }
 
+// The same as `with_reader`, for a scene that needs only her first visit.
+pub fn with_visit(scene: fn(TestVisit)) { with_reader(reader => scene(reader.start_visit())) }
+
 pub fn TestVisit.id(self) -> Str { id_of(@path) }
 pub fn TestVisit.show(self) -> Reply { @library.get(@path) }
 
@@ -69,6 +72,10 @@ pub fn TestVisit.read_one(self, reads: fn(Look) -> Outcome) -> TestTrial {
   reply = @library.post("{trial.path}/result", result_json(ms, missed_words))
   expect reply.status() == 200
   TestTrial { ..trial, completed_visit: reply.json_at("is_complete") == "true" }
+}
+
+pub fn TestVisit.read_several(self, count: Size, reads: fn(Look) -> Outcome) -> List<TestTrial> {
+  List.filled_by(count, _ => @read_one(reads))
 }
 
 pub fn TestVisit.read_to_end(self, reads: fn(Look) -> Outcome) -> List<TestTrial> {

@@ -29,23 +29,23 @@ test "a trend begins at just 40%, in either direction" {
 // about 0.2 logMAR to beyond the top of the chart.
 type Need = Int where 5_000 <= it <= 160_000
 type Distance = Int where 250 <= it <= 1_000
-data Sitting { need: Need, is_on_phone: Bool, distance_mm: Distance }
+data ReaderAtScreen { need: Need, is_on_phone: Bool, distance_mm: Distance }
 
-fn Sitting.screen(self) -> Screen {
+fn ReaderAtScreen.screen(self) -> Screen {
   Screen { ..if @is_on_phone { phone } else { tablet }, distance_mm: @distance_mm }
 }
 
-fn Sitting.size_of(self, font_px: Int) -> Int {
+fn ReaderAtScreen.size_of(self, font_px: Int) -> Int {
   screen = @screen()
   1_000_000 * font_px * screen.width_mm / (screen.width_px * screen.distance_mm)
 }
 
 // Whether the screen has room for print that's at least half as large again as she needs.
-fn Sitting.has_room_to_spare(self) -> Bool {
+fn ReaderAtScreen.has_room_to_spare(self) -> Bool {
   look.font_sizes(@screen()).any(font_px => @size_of(font_px) * 2 >= @need * 3)
 }
 
-fn Sitting.search(self) -> Search {
+fn ReaderAtScreen.search(self) -> Search {
   var search = Search.start(@screen(), :black_on_white) else panic("there's room")
   while search.next is some(step) {
     size = min(@size_of(step.look.font_px), @need)
@@ -55,24 +55,27 @@ fn Sitting.search(self) -> Search {
   search
 }
 
-test "a size that's too small for her always comes with a warning" (sitting: Sitting) {
-  search = sitting.search()
+test "a size that's too small for her always comes with a warning" (reader: ReaderAtScreen) {
+  search = reader.search()
   told = search.recommended else return
-  if sitting.size_of(told.font_px) * 100 < sitting.need * 85 { expect search.may_need_larger() }
-  if sitting.has_room_to_spare() { expect not search.may_need_larger() }
+  if reader.size_of(told.font_px) * 100 < reader.need * 85 { expect search.may_need_larger() }
+  if reader.has_room_to_spare() { expect not search.may_need_larger() }
 }
 
 // From 400 mm the tablet has room for a size of 46,500.
 test "a reader who outgrows her screen needs larger print, and after that it's unknown" {
   searches = [20_000, 50_000, 90_000].map(
-    need => Sitting { need, is_on_phone: false, distance_mm: 400 }.search()
+    need => ReaderAtScreen { need, is_on_phone: false, distance_mm: 400 }.search()
   )
   expect size_change(searches[0], searches[1]).trend == :needs_larger
   expect size_change(searches[1], searches[0]).trend == :manages_smaller
   expect size_change(searches[1], searches[2]) == SizeChange { trend: :unknown, percent: none }
 }
 
-test "on any two screens, a trend is true of her sight" (earlier: Sitting, later: Sitting) {
+test "on any two screens, a trend is true of her sight" (
+  earlier: ReaderAtScreen,
+  later: ReaderAtScreen,
+) {
   match size_change(earlier.search(), later.search()).trend {
     :needs_larger => expect later.need > earlier.need
     :manages_smaller => expect later.need < earlier.need
