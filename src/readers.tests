@@ -1,6 +1,6 @@
 import server/scenarios { kill, start }
-import ./helpers { add_device, add_reader, begin_trial, sign_up, start_visit, with_server }
-import ./reading/samples { tablet }
+import ./helpers { add_reader, sign_up, with_server }
+import ./test_reader { TestReader, with_reader }
 
 test "a reader is saved once for each idempotency key, and survives a crash" with scenarios {
   with_server(() => {
@@ -37,14 +37,12 @@ test "a reader needs a name" with scenarios {
 }
 
 test "a reader who is renamed goes on through the same deck" with scenarios {
-  with_server(() => {
-    elm = sign_up("elm")
-    ada = add_reader(elm)
-    visit = start_visit(elm, ada, add_device(elm, ada, tablet))
-    first = begin_trial(elm, visit).1.int_at("id")
-    expect elm.put(ada, `{"name":"Ada Byron"}`).status() == 200
-    expect elm.get("/readers").text_at("readers.0.name") == "Ada Byron"
-    expect begin_trial(elm, visit).1.int_at("id") == (first + 1) % sentences.supply
+  with_reader(ada => {
+    visit = ada.start_visit()
+    first = visit.begin_trial().shown.int_at("id")
+    expect ada.library.put(ada.path, `{"name":"Ada Byron"}`).status() == 200
+    expect ada.library.get("/readers").text_at("readers.0.name") == "Ada Byron"
+    expect visit.begin_trial().shown.int_at("id") == (first + 1) % sentences.supply
   })
 }
 
@@ -52,9 +50,7 @@ test "readers don't all begin with the same sentence" with scenarios {
   with_server(() => {
     elm = sign_up("elm")
     sentences_seen = ["Ada", "Bea", "Cy"].map(name => {
-      reader = add_reader(elm, name)
-      visit = start_visit(elm, reader, add_device(elm, reader, tablet))
-      begin_trial(elm, visit).1.text_at("sentence")
+      TestReader(elm, name).start_visit().begin_trial().sentence()
     })
 
     expect Set.of(sentences_seen).size > 1
@@ -64,10 +60,10 @@ test "readers don't all begin with the same sentence" with scenarios {
 test "removing a reader removes her records, and nobody else's" with scenarios {
   with_server(() => {
     elm = sign_up("elm")
-    (ada, bea) = (add_reader(elm), add_reader(elm, "Bea"))
-    visits = [ada, bea].map(reader => start_visit(elm, reader, add_device(elm, reader, tablet)))
-    expect elm.delete(ada).status() == 204
-    expect elm.get(visits[0]).status() == 404 and elm.get("{ada}/devices").status() == 404
-    expect elm.get(visits[1]).status() == 200 and elm.get("/readers").int_at("readers.size") == 1
+    (ada, bea) = (TestReader(elm), TestReader(elm, "Bea"))
+    visits = [ada, bea].map(reader => reader.start_visit())
+    expect elm.delete(ada.path).status() == 204
+    expect visits[0].show().status() == 404 and ada.get("devices").status() == 404
+    expect visits[1].show().status() == 200 and elm.get("/readers").int_at("readers.size") == 1
   })
 }
