@@ -1,4 +1,5 @@
 // What the scenes share. A scene runs the real server on a simulated network, disk and clock.
+// One that has a visit uses test_reader.tests too.
 import json
 import server/scenarios { Reply, TestClient, anonymous, as_user }
 import ./main
@@ -50,39 +51,10 @@ pub fn add_device(
 
 pub fn visit_json(device_id: Str) -> Text { json.object().put("device_id", device_id).finish() }
 
-// Returns the new visit's path.
-pub fn start_visit(library: TestClient, reader: Str, device_id: Str) -> Text {
-  "{reader}/visits/{library.post("{reader}/visits", visit_json(device_id)).text_at("id")}"
-}
-
 pub fn id_of(path: Str) -> Str { path.cut_last('/').1 else panic("that isn't a path") }
-
-// Returns the new trial's path, and the reply that has its sentence and print.
-pub fn begin_trial(library: TestClient, visit: Str) -> (Text, Reply) {
-  reply = library.post("{visit}/trials", "")
-  ("{visit}/trials/{reply.int_at("id")}", reply)
-}
 
 pub fn result_json(reading_ms: Int, missed_words: Int = 0) -> Text {
   json.object().put("reading_ms", reading_ms).put("missed_words", missed_words).finish()
-}
-
-// Completes a visit as a reader who takes `best_ms` for a sentence, and twice that in print under
-// `smallest_px`. Returns the sentences that she saw.
-pub fn read_to_end(
-  library: TestClient,
-  visit: Str,
-  smallest_px: Int,
-  best_ms: Int = 4_000,
-) -> List<Text> {
-  var seen = List<Text>()
-  loop {
-    (trial, shown) = begin_trial(library, visit)
-    seen.push(shown.text_at("sentence"))
-    reading_ms = if shown.int_at("print.font_px") >= smallest_px { best_ms } else { 2 * best_ms }
-    reply = library.post("{trial}/result", result_json(reading_ms))
-    if reply.json_at("is_complete") == "true" { return seen }
-  }
 }
 
 // The JSON of whatever follows a device's `print` in her settings.

@@ -2,10 +2,11 @@
 import json
 import server/scenarios { Call, Reply, TestClient, as_user, served_routes, stored_rows, wait }
 import ./helpers {
-  add_device, add_menu, add_reader, begin_trial, device_json, log_in, put_password, read_to_end,
-  result_json, sign_up, start_visit, visit_json, with_server,
+  add_menu, add_reader, device_json, log_in, put_password, result_json, sign_up, visit_json,
+  with_server,
 }
-import ./reading/samples { inky, tablet }
+import ./reading/samples { inky, slows_below, tablet, well }
+import ./test_reader { TestReader }
 
 // Sends all of `call` but its last byte, runs `meanwhile`, and then sends that byte.
 fn send_late(call: Call, is_chunked: Bool, meanwhile: fn()) -> Reply {
@@ -31,10 +32,9 @@ test "a read that's held back during a change of password gets no record" with s
   route = each("/readers", "ADA/settings", "/menus")
   with_server(() => {
     elm = sign_up("elm")
-    ada = add_reader(elm)
-    device = add_device(elm, ada, tablet, menu_id: add_menu(elm, inky))
-    _ = read_to_end(elm, start_visit(elm, ada, device), 93)
-    reply = send_late(elm.new_request("GET", route.replace("ADA", ada), "\{}"), false, () => {
+    ada = TestReader(elm, menu_id: add_menu(elm, inky))
+    _ = ada.start_visit().read_to_end(look => slows_below(93, look))
+    reply = send_late(elm.new_request("GET", route.replace("ADA", ada.path), "\{}"), false, () => {
       changed = put_password(elm, "elm password", "three red acorns")
       _ = add_reader(as_user("elm").with_login(changed), "Dora")
     })
@@ -46,17 +46,16 @@ test "a read that's held back during a change of password gets no record" with s
 
 // Gives the library some records, and returns a good request for each route that needs a token.
 fn good_requests(library: TestClient) -> List<Call> {
-  (ada, menu) = (add_reader(library), "/menus/{add_menu(library, inky)}")
-  device_id = add_device(library, ada, tablet)
+  (reader, menu) = (TestReader(library), "/menus/{add_menu(library, inky)}")
   for _ in 0..2 {
-    _ = read_to_end(library, start_visit(library, ada, device_id), 93)
+    _ = reader.start_visit().read_to_end(look => slows_below(93, look))
   }
 
-  visit = start_visit(library, ada, device_id)
-  (finished, _) = begin_trial(library, visit)
-  _ = library.post("{finished}/result", result_json(4_000))
-  (open, _) = begin_trial(library, visit)
+  under_way = reader.start_visit()
+  finished = under_way.read_one(_ => well).path
+  open = under_way.begin_trial().path
 
+  (ada, visit, device_id) = (reader.path, under_way.path, reader.tablet_id)
   (device, empty) = ("{ada}/devices/{device_id}", "\{}")
   requests: List<(Text, Text, Text)> = [
     ("POST", "/logout", empty),

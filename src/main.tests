@@ -2,14 +2,14 @@
 import json
 import server/access_test { Customer }
 import server/request_search
-import server/scenarios { TestClient, anonymous, as_user, day, send_unlogged, stored_rows, wait }
+import server/scenarios { TestClient, anonymous, as_user, day, stored_rows, wait }
 import server/two_worlds
 import ./helpers {
-  add_device, add_menu, add_reader, begin_trial, log_in, put_password, read_to_end, result_json,
-  sign_up, start_visit, with_server,
+  add_device, add_menu, add_reader, log_in, put_password, result_json, sign_up, with_server,
 }
 import ./reading/menu { Menu }
-import ./reading/samples { inky, tablet }
+import ./reading/samples { inky, slows_below, tablet }
+import ./test_reader { TestReader, TestVisit }
 
 fn set_up_library(name: Str) -> Customer {
   // The tests can't guess a password, so this shows them how one is changed and an account closed.
@@ -21,18 +21,17 @@ fn set_up_library(name: Str) -> Customer {
   menu = Menu { ..inky, name }
   menu_id = add_menu(library, menu)
   _ = library.put("/menus/{menu_id}", json.encode(menu))
-  reader = add_reader(library, name)
-  device = add_device(library, reader, tablet, name, menu_id)
+  path = add_reader(library, name)
+  reader = TestReader { library, path, tablet_id: add_device(library, path, tablet, name, menu_id) }
   for _ in 0..2 {
-    _ = read_to_end(library, start_visit(library, reader, device), 93)
+    _ = reader.start_visit().read_to_end(look => slows_below(93, look))
   }
 
-  visit = start_visit(library, reader, device)
-  (trial, _) = begin_trial(library, visit)
-  _ = library.post("{trial}/result", result_json(40_000))
-  _ = library.put("{trial}/result", result_json(4_000))
-  _ = library.post("{begin_trial(library, visit).0}/interruption", "")
-  _ = begin_trial(library, visit)
+  visit = reader.start_visit()
+  slip = visit.read_one(_ => (40_000, 0))
+  _ = library.put("{slip.path}/result", result_json(4_000))
+  _ = library.post("{visit.begin_trial().path}/interruption", "")
+  _ = visit.begin_trial()
   Customer { people: [library], leavers: [(spare, spare.new_request("POST", "/logout", ""))] }
 }
 
@@ -61,23 +60,16 @@ test "nobody else can tell that a library has a menu or a reader, or that she ha
   two_worlds.run(with_server, worlds => {
     (elm, oak) = (sign_up("elm"), sign_up_outsider())
     _ = worlds.secretly(owner: elm, outsiders: [oak, anonymous()], () => {
-      ada = add_reader(elm)
-      device = add_device(elm, ada, tablet, menu_id: add_menu(elm, inky))
-      begin_trial(elm, start_visit(elm, ada, device)).1
+      TestReader(elm, menu_id: add_menu(elm, inky)).start_visit().begin_trial().shown
     })
   })
 }
 
-// Completes a visit as a reader who is slow in print under `smallest_px`. The scene doesn't record
-// these calls, or the outsiders would try every word of every sentence in each part of each path.
-fn read_off_the_record(library: TestClient, visit: Str, smallest_px: Int) {
-  loop {
-    shown = send_unlogged(library.new_request("POST", "{visit}/trials", ""))
-    body = result_json(if shown.int_at("print.font_px") >= smallest_px { 4_000 } else { 8_000 })
-    reply =
-      send_unlogged(library.new_request("POST", "{visit}/trials/{shown.int_at("id")}/result", body))
-    if reply.json_at("is_complete") == "true" { return }
-  }
+// If the scene recorded the trials, the outsiders would try every word of every sentence in each
+// part of each path.
+fn visit_off_the_record(reader: TestReader, smallest_px: Int) {
+  visit = TestVisit { ..reader.start_visit(), is_off_the_record: true }
+  _ = visit.read_to_end(look => slows_below(smallest_px, look))
 }
 
 test "nobody else can tell her results, her settings or how her visits compare" with scenarios {
@@ -85,15 +77,11 @@ test "nobody else can tell her results, her settings or how her visits compare" 
   two_worlds.run(with_server, worlds => {
     (elm, oak) = (sign_up("elm"), sign_up_outsider())
     _ = worlds.secretly(owner: elm, outsiders: [oak, anonymous()], () => {
-      ada = add_reader(elm)
-      device = add_device(elm, ada, tablet)
-      for smallest_px in [30, 93] {
-        read_off_the_record(elm, start_visit(elm, ada, device), smallest_px)
-      }
-
-      expect elm.get("{ada}/settings").status() == 200
-      expect elm.get("{ada}/comparison").status() == 200
-      elm.get("{ada}/visits")
+      ada = TestReader(elm)
+      for smallest_px in [30, 93] { visit_off_the_record(ada, smallest_px) }
+      expect ada.get("settings").status() == 200
+      expect ada.get("comparison").status() == 200
+      ada.get("visits")
     })
   })
 }
@@ -103,17 +91,15 @@ test "a library's own lists and settings don't depend on another's records" with
   set_time_limit(5m)
   two_worlds.run(with_server, worlds => {
     (elm, oak) = (sign_up("elm"), sign_up_outsider())
-    bea = add_reader(oak)
-    device = add_device(oak, bea, tablet, menu_id: add_menu(oak, inky))
-    read_off_the_record(oak, start_visit(oak, bea, device), 93)
+    bea = TestReader(oak, menu_id: add_menu(oak, inky))
+    visit_off_the_record(bea, 93)
     _ = worlds.secretly(owner: elm, outsiders: [oak], () => {
-      (ada, menu_id) = (add_reader(elm), add_menu(elm, Menu { ..inky, name: "Aloe" }))
-      on_tablet = add_device(elm, ada, tablet, menu_id: menu_id)
-      read_off_the_record(elm, start_visit(elm, ada, on_tablet), 74)
-      elm.get("{ada}/settings")
+      ada = TestReader(elm, menu_id: add_menu(elm, Menu { ..inky, name: "Aloe" }))
+      visit_off_the_record(ada, 74)
+      ada.get("settings")
     })
 
-    worlds.also_get(["/readers?limit=1", "{bea}/visits?limit=1"])
+    worlds.also_get(["/readers?limit=1", "{bea.path}/visits?limit=1"])
   })
 }
 
@@ -140,14 +126,12 @@ test "a new session can't delete the account with a wrong password, or with none
 test "closing an account erases its records, and nobody else's" with scenarios {
   with_server(() => {
     (elm, oak) = (sign_up("elm"), sign_up("oak"))
-    visits = [elm, oak].map(library => {
-      (reader, menu_id) = (add_reader(library), add_menu(library, inky))
-      start_visit(library, reader, add_device(library, reader, tablet, menu_id: menu_id))
-    })
+    visits =
+      [elm, oak].map(library => TestReader(library, menu_id: add_menu(library, inky)).start_visit())
 
     expect elm.call("DELETE", "/me", `{"password":"elm password"}`).status() == 204
     wait(1m)
     for name in ["readers", "devices", "visits", "menus"] { expect stored_rows(name).size == 1 }
-    expect oak.get(visits[1]).status() == 200
+    expect visits[1].show().status() == 200
   })
 }

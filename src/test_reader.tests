@@ -1,7 +1,7 @@
 // The reader and the visit that every scene uses to run trials. How she reads is a function from a
 // look to her numbers. reading/samples.tests has the usual ones, such as `needs` and `slows_below`.
 import json
-import server/scenarios { Reply, TestClient }
+import server/scenarios { Reply, TestClient, send_unlogged }
 import ./helpers { add_device, add_reader, id_of, result_json, sign_up, with_server }
 import ./reading/look { Colors, Look, Spacing }
 import ./reading/samples { Outcome, tablet }
@@ -9,9 +9,9 @@ import ./reading/samples { Outcome, tablet }
 // A reader whose first device is the sample tablet.
 pub data TestReader { library: TestClient, path: Text, tablet_id: Text }
 
-pub fn TestReader.new(library: TestClient, name: Str = "Ada") -> TestReader {
+pub fn TestReader.new(library: TestClient, name: Str = "Ada", menu_id: Str? = none) -> TestReader {
   path = add_reader(library, name)
-  TestReader { library, path, tablet_id: add_device(library, path, tablet) }
+  TestReader { library, path, tablet_id: add_device(library, path, tablet, menu_id: menu_id) }
 }
 
 // Runs a scene on a new server, with one reader in the library "elm".
@@ -34,13 +34,19 @@ pub fn TestReader.start_visit(
   TestVisit { library: @library, path: "{@path}/visits/{id}" }
 }
 
-pub data TestVisit { library: TestClient, path: Text }
+// The scene doesn't record the trials of a visit that's off the record.
+pub data TestVisit { library: TestClient, path: Text, is_off_the_record: Bool = false }
 
 // The same as `with_reader`, for a scene that needs only her first visit.
 pub fn with_visit(scene: fn(TestVisit)) { with_reader(reader => scene(reader.start_visit())) }
 
 pub fn TestVisit.id(self) -> Str { id_of(@path) }
 pub fn TestVisit.show(self) -> Reply { @library.get(@path) }
+
+fn TestVisit.post(self, path: Str, body: Str) -> Reply {
+  if not @is_off_the_record { return @library.post(path, body) }
+  send_unlogged(@library.new_request("POST", path, body))
+}
 
 // `shown` is the reply that has its sentence and its print.
 pub data TestTrial { path: Text, shown: Reply, completed_visit: Bool = false }
@@ -50,18 +56,16 @@ pub fn TestTrial.sentence(self) -> Text { @shown.text_at("sentence") }
 pub fn TestTrial.look(self) -> Look {
   Look {
     font_px: @shown.int_at("print.font_px"),
-    spacing: json.decode<Spacing>(@shown.json_at("print.spacing")),
-    colors: json.decode<Colors>(@shown.json_at("print.colors")),
+    spacing: Spacing.from_name(@shown.text_at("print.spacing")) else panic("that's no spacing"),
+    colors: Colors.from_name(@shown.text_at("print.colors")) else panic("that's no scheme"),
   }
 }
 
-pub fn font_sizes_of(trials: [TestTrial]) -> List<Int> {
-  trials.map(trial => trial.shown.int_at("print.font_px"))
-}
+pub fn font_sizes_of(trials: [TestTrial]) -> List<Int> { trials.map(it => it.look().font_px) }
 
 // Begins a trial, and leaves it open.
 pub fn TestVisit.begin_trial(self) -> TestTrial {
-  shown = @library.post("{@path}/trials", "")
+  shown = @post("{@path}/trials", "")
   TestTrial { path: "{@path}/trials/{shown.int_at("id")}", shown }
 }
 
@@ -69,7 +73,7 @@ pub fn TestVisit.begin_trial(self) -> TestTrial {
 pub fn TestVisit.read_one(self, reads: fn(Look) -> Outcome) -> TestTrial {
   trial = @begin_trial()
   (ms, missed_words) = reads(trial.look())
-  reply = @library.post("{trial.path}/result", result_json(ms, missed_words))
+  reply = @post("{trial.path}/result", result_json(ms, missed_words))
   expect reply.status() == 200
   TestTrial { ..trial, completed_visit: reply.json_at("is_complete") == "true" }
 }
