@@ -2,9 +2,11 @@ import json
 import tasks
 import server/scenarios {
   BodyType, fill_in_path, served_routes, stored_rows, Reply, TestClient, anonymous, as_user,
-  checkpoint, count_writes_containing, kill, start,
+  checkpoint, count_writes_containing, day, kill, start, wait,
 }
-import ./helpers { add_reader, put_password, sign_up, with_server }
+import ./helpers { add_menu, add_reader, put_password, sign_up, with_server }
+import ./reading/samples { inky }
+import ./test_reader { TestReader }
 
 fn try_login(password: Str, name: Str = "elm", by: TestClient = anonymous()) -> Reply {
   by.post("/login", json.object().put("name", name).put("password", password).finish())
@@ -171,5 +173,38 @@ test "while joining is closed, no route saves anything for a stranger" with scen
         expect stored_rows() == rows
       }
     }
+  })
+}
+
+test "an old session needs the password to delete the account" with scenarios {
+  with_server(() => {
+    elm = sign_up("elm")
+    wait(day)
+    expect elm.delete("/me").status() == 403
+    expect elm.call("DELETE", "/me", `{"password":"elm password"}`).status() == 204
+  })
+}
+
+test "a new session can't delete the account with a wrong password, or with none" with scenarios {
+  body = each(`{"password":"not the password"}`, "\{}", "")
+  with_server(() => {
+    elm = sign_up("elm")
+    _ = add_reader(elm)
+    expect elm.call("DELETE", "/me", body).status() == 403
+    expect elm.get("/readers").int_at("readers.size") == 1
+    expect elm.call("DELETE", "/me", `{"password":"elm password"}`).status() == 204
+  })
+}
+
+test "closing an account erases its records, and nobody else's" with scenarios {
+  with_server(() => {
+    (elm, oak) = (sign_up("elm"), sign_up("oak"))
+    visits =
+      [elm, oak].map(library => TestReader(library, menu_id: add_menu(library, inky)).start_visit())
+
+    expect elm.call("DELETE", "/me", `{"password":"elm password"}`).status() == 204
+    wait(1m)
+    for name in ["readers", "devices", "visits", "menus"] { expect stored_rows(name).size == 1 }
+    expect visits[1].show().status() == 200
   })
 }

@@ -1,8 +1,8 @@
-// Tests of the whole server. The first three find each route by themselves.
+// Tests of the whole server. Each finds every route by itself.
 import json
 import server/access_test { Customer }
 import server/request_search
-import server/scenarios { TestClient, anonymous, as_user, day, stored_rows, wait }
+import server/scenarios { TestClient, anonymous, as_user }
 import server/two_worlds
 import ./helpers {
   add_device, add_menu, add_reader, log_in, put_password, result_json, sign_up, with_server,
@@ -100,38 +100,5 @@ test "a library's own lists and settings don't depend on another's records" with
     })
 
     worlds.also_get(["/readers?limit=1", "{bea.path}/visits?limit=1"])
-  })
-}
-
-test "an old session needs the password to delete the account" with scenarios {
-  with_server(() => {
-    elm = sign_up("elm")
-    wait(day)
-    expect elm.delete("/me").status() == 403
-    expect elm.call("DELETE", "/me", `{"password":"elm password"}`).status() == 204
-  })
-}
-
-test "a new session can't delete the account with a wrong password, or with none" with scenarios {
-  body = each(`{"password":"not the password"}`, "\{}", "")
-  with_server(() => {
-    elm = sign_up("elm")
-    _ = add_reader(elm)
-    expect elm.call("DELETE", "/me", body).status() == 403
-    expect elm.get("/readers").int_at("readers.size") == 1
-    expect elm.call("DELETE", "/me", `{"password":"elm password"}`).status() == 204
-  })
-}
-
-test "closing an account erases its records, and nobody else's" with scenarios {
-  with_server(() => {
-    (elm, oak) = (sign_up("elm"), sign_up("oak"))
-    visits =
-      [elm, oak].map(library => TestReader(library, menu_id: add_menu(library, inky)).start_visit())
-
-    expect elm.call("DELETE", "/me", `{"password":"elm password"}`).status() == 204
-    wait(1m)
-    for name in ["readers", "devices", "visits", "menus"] { expect stored_rows(name).size == 1 }
-    expect visits[1].show().status() == 200
   })
 }
