@@ -1,5 +1,5 @@
 import server/scenarios { Reply }
-import ./helpers { add_device, device_json }
+import ./helpers { add_device, device_json, refusal }
 import ./reading/look { Look }
 import ./reading/samples { badly, needs, Outcome, phone, slowly, slows_below, tablet, well }
 import ./reading/screen { convert, Screen }
@@ -21,6 +21,55 @@ test "she gets settings for each of her devices, as they are now" with scenarios
     }))
 
     expect ada.get("settings").int_at("devices.0.print.font_px") == 74
+  })
+}
+
+test "her settings outlast the device that she was tested on" with scenarios {
+  with_reader(bea => {
+    visit = bea.start_visit()
+    _ = visit.read_to_end(look => needs(37, look))
+    expect bea.library.delete("{bea.path}/devices/{bea.tablet_id}").status() == 204
+    settings = bea.get("settings")
+    expect settings.status() == 200 and settings.text_at("visit.id") == visit.id()
+    expect settings.json_at("devices") == "[]"
+
+    _ = add_device(bea.library, bea.path, Screen { ..phone, width_mm: 68 }, "phone")
+    expect bea.get("settings").int_at("devices.0.print.font_px") == 32
+  })
+}
+
+test "a visit that's named has to be hers, and has to have tested her size" with scenarios {
+  with_reader(ada => {
+    (hers, beas) = (ada.start_visit(), TestReader(ada.library, "Bea").start_visit())
+    for visit in [hers, beas] { _ = visit.read_to_end(look => needs(37, look)) }
+    for query in ["settings?visit_id", "comparison?earlier", "comparison?later"] {
+      expect ada.get("{query}={beas.id()}").status() == 404
+    }
+
+    unread = ada.start_visit()
+    expect refusal(ada.get("comparison?later={unread.id()}")) == "409 size_not_tested"
+  })
+}
+
+// README.md gives this limit.
+test "two times that are far too short leave her with no settings, until that visit is removed"
+    with scenarios {
+  with_reader(ada => {
+    _ = ada.start_visit().read_to_end(look => needs(37, look))
+    second = ada.start_visit()
+    var count = 0
+    _ = second.read_to_end(look => {
+      count += 1
+      if count is 1 | 4 { (1_000, 0) } else { needs(37, look) }
+    })
+
+    shown = second.show()
+    expect shown.int_at("trials_completed") == 12 and shown.int_at("best_words_per_minute") == 600
+    expect shown.json_at("recommended") == "null"
+    expect refusal(ada.get("settings")) == "409 no_fluent_size"
+
+    expect ada.library.delete(second.path).status() == 204
+    expect ada.get("settings").int_at("devices.0.print.font_px") == 37
   })
 }
 

@@ -1,8 +1,8 @@
 // Scenes in which a helper corrects a result.
 import tasks
 import server/scenarios { Reply, kill, power_loss, start }
-import ./helpers { add_device, add_menu, id_of, picked, result_json, sign_up }
-import ./reading/samples { ada_reads, badly, e_reader, inky, Outcome, well }
+import ./helpers { add_device, add_menu, id_of, picked, refusal, result_json, sign_up }
+import ./reading/samples { ada_reads, badly, e_reader, inky, needs, Outcome, well }
 import ./test_reader { font_sizes_of, TestReader, TestTrial, TestVisit, with_reader, with_visit }
 
 fn TestVisit.correct(self, trial: Str, outcome: Outcome) -> Reply {
@@ -10,8 +10,6 @@ fn TestVisit.correct(self, trial: Str, outcome: Outcome) -> Reply {
 }
 
 fn TestVisit.next_size(self) -> Int { @begin_trial().look().font_px }
-
-fn refusal(reply: Reply) -> Text { "{reply.status()} {reply.text_at("error")}" }
 
 test "once a slip is corrected, her visit ends as it does with no slip" with scenarios {
   with_visit(visit => {
@@ -177,6 +175,23 @@ test "a trial in the right print stays open, and its result ends the time for co
     expect visit.correct(fourth, well).status() == 200
     expect visit.library.post("{fifth}/result", result_json(4_000)).int_at("trials_completed") == 5
     expect refusal(visit.correct(fourth, badly)) == "409 not_latest_result"
+  })
+}
+
+test "a trial in the right print stays open, though the correction changes its stage"
+    with scenarios {
+  with_visit(visit => {
+    ninth = visit.read_several(9, look => needs(30, look))[8].path
+    tenth = visit.begin_trial()
+    expect tenth.shown.text_at("stage") == "spacing"
+    expect tenth.look().font_px == 30 and tenth.look().spacing is :normal
+
+    corrected = visit.correct(ninth, badly)
+    expect corrected.text_at("stage") == "size_up" and corrected.json_at("recommended") == "null"
+
+    accepted = visit.library.post("{tenth.path}/result", result_json(4_000))
+    expect accepted.status() == 200 and accepted.int_at("trials_completed") == 10
+    expect accepted.text_at("stage") == "spacing" and accepted.int_at("recommended.font_px") == 30
   })
 }
 

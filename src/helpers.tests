@@ -57,6 +57,9 @@ pub fn result_json(reading_ms: Int, missed_words: Int = 0) -> Text {
   json.object().put("reading_ms", reading_ms).put("missed_words", missed_words).finish()
 }
 
+// The status and the code, as in "409 size_not_tested".
+pub fn refusal(reply: Reply) -> Text { "{reply.status()} {reply.text_at("error")}" }
+
 // The JSON of whatever follows a device's `print` in her settings.
 pub fn after_print(settings: Reply, device: Int = 1) -> Text {
   print = settings.json_at("devices.{device}.print")

@@ -1,8 +1,8 @@
 // Scenes in which the operator puts back a copy of the data.
 import server/scenarios {
-  close, listen_at, run_command, kill, main_host, power_loss, send_sigterm, start,
+  anonymous, close, listen_at, run_command, kill, main_host, power_loss, send_sigterm, start,
 }
-import ./helpers { put_password, result_json, sign_up, with_server }
+import ./helpers { put_password, refusal, result_json, sign_up, with_server }
 import ./reading/samples { phrases_in, slows_below }
 import ./reading/sentences { supply }
 import ./test_reader { TestReader, TestVisit, with_reader, with_visit }
@@ -73,6 +73,17 @@ test "a start that can't listen skips no sentences" with scenarios {
     close("another program")
     start_as_usual()
     expect visit.deal() == (first + 1) % supply
+  })
+}
+
+test "one start can both count a restore and close joining" with scenarios {
+  with_visit(visit => {
+    last = visit.deal()
+    send_sigterm()
+    start(["AFTER_RESTORE=1", "JOINING_CLOSED=1"])
+    refused = anonymous().post("/join", "name=oak&password=oak+password", :form)
+    expect refusal(refused) == "403 joining_closed"
+    expect visit.deal() == (last + 3_783) % 226_981
   })
 }
 

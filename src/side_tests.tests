@@ -4,7 +4,7 @@ import server/scenarios { Reply, kill, start }
 import ./helpers { add_device, add_menu, picked }
 import ./reading/look { Colors }
 import ./reading/menu { Menu, SchemeEntry, SizeEntry }
-import ./reading/samples { e_reader, needs, tight }
+import ./reading/samples { badly, e_reader, needs, tight }
 import ./test_reader { TestReader, with_reader }
 
 const cream_only = Menu {
@@ -84,6 +84,20 @@ test "a comparison passes over a side test, unless it's named" with scenarios {
     again = ada.visit_in(:brown_on_cream, 74, is_side_test: true)
     expect ada.get("comparison?earlier={side}&later={again}").json_at("size")
       == `{"trend":"about_the_same","percent":100}`
+  })
+}
+
+test "a side test that's named is compared with her ordinary visit, but only in speed"
+    with scenarios {
+  with_reader(ada => {
+    first = ada.visit_in(:black_on_white, 37)
+    side = ada.start_visit(colors: :brown_on_cream, is_side_test: true)
+    _ = side.read_to_end(look => if look.font_px >= 74 { (5_000, 0) } else { badly })
+
+    compared = ada.get("comparison?later={side.id()}")
+    expect compared.text_at("earlier.id") == first and compared.text_at("later.id") == side.id()
+    expect compared.json_at("size") == no_trend
+    expect compared.int_at("words_per_minute_change") == -30
   })
 }
 
