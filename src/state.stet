@@ -79,166 +79,92 @@ pub State is saved_state.Stored {
   keeps_members = true
 
   // This runs after every change. If a rule is broken, nothing is saved.
+  //
+  // So every rule is guarded, which means that it's tested on each write. One that's written with
+  // `keeps_rule` and `proved require` is also proved, so a route that could break it fails
+  // `stet prove`. Those that use `guard_rule` say why they aren't proved.
   fn rules(before: State, after: State, edit tx: Tx) {
     // A new table won't compile until it's listed here.
-    State { readers, devices, visits, menus, restores, full_restores } = after
-    library = copy tx.user_id
+    State { readers: _, devices: _, visits: _, menus: _, restores: _, full_restores: _ } = after
 
-    // A rule has to look inside rows, and only those that the library owns can pass the rules
-    // below.
-    pass = private_rows.read_as(library)
+    // A rule has to look inside rows, and only those that the library owns can pass `owner_rules`.
+    pass = private_rows.read_as(tx.user_id)
 
-    decks_move_on = readers.all_changes(before.readers, (_, old_row, new_row) => {
-      match (old_row?.read(pass), new_row?.read(pass)) {
-        (some(earlier), some(later)) => after.deck_of(later).follows(before.deck_of(earlier))
-        else => true
-      }
-    })
+    deck_rules(before, after, pass, edit tx)
+    visit_rules(before, after, pass, edit tx)
+    owner_rules(before, after, edit tx)
+    orphan_rules(before, after, edit tx)
+    menu_rules(before, after, pass, edit tx)
+    quota_rules(before, after, edit tx)
 
-    kept_decks_move_on = tx.keeps_rule(
-      "a reader's deck never goes back",
-      decks_move_on
-        and restores >= before.restores
-        and Int(full_restores) - before.full_restores == Int(restores) - before.restores,
-    )
-    proved require kept_decks_move_on
-
-    trials_are_fresh = visits.all_changes(
-      before.visits,
-      ((owner, reader_id, _), old_row, new_row) => {
-        trial = new_row?.read(pass)?.open_trial else return true
-        if old_row?.read(pass)?.open_trial == trial { return true }
-        earlier = before.readers.get((owner, reader_id))?.read(pass) else return false
-        later = readers.get((owner, reader_id))?.read(pass) else return false
-        not before.deck_of(earlier).has_dealt(trial) and later.deck.has_dealt(trial)
-      },
-    )
-
-    kept_trials_are_fresh =
-      tx.keeps_rule("a new trial has a sentence that was just dealt", trials_are_fresh)
-    proved require kept_trials_are_fresh
-
-    readings_are_kept = visits.all_changes(before.visits, (_, old_row, new_row) => {
-      later = new_row?.read(pass) else return true
-      earlier = old_row?.read(pass) else return later.search.readings.is_empty()
-      later.search == earlier.search
-        or adds_open_trial(earlier, later)
-        or corrects_latest_result(earlier, later)
-    })
-
-    kept_readings_are_kept =
-      tx.keeps_rule("a search changes only by a result or its correction", readings_are_kept)
-    proved require kept_readings_are_kept
-
-    sittings_are_kept = visits.all_changes(before.visits, (_, old_row, new_row) => {
-      later = new_row?.read(pass) else return true
-      earlier = old_row?.read(pass) else return true
-      later.search.screen == earlier.search.screen
-        and later.started_at == earlier.started_at
-        and later.is_side_test == earlier.is_side_test
-    })
-
-    kept_sittings_are_kept =
-      tx.keeps_rule("a visit keeps its screen, its date and its kind", sittings_are_kept)
-    proved require kept_sittings_are_kept
-
-    own_readers =
-      readers.all_changes(before.readers, (key, _, row) => may_save(library, key.0, row))
-    kept_own_readers = tx.keeps_rule("a library changes only its own readers", own_readers)
-    proved require kept_own_readers
-
-    own_devices =
-      devices.all_changes(before.devices, (key, _, row) => may_save(library, key.0, row))
-    kept_own_devices = tx.keeps_rule("a library changes only its own devices", own_devices)
-    proved require kept_own_devices
-
-    own_visits = visits.all_changes(before.visits, (key, _, row) => may_save(library, key.0, row))
-    kept_own_visits = tx.keeps_rule("a library changes only its own visits", own_visits)
-    proved require kept_own_visits
-
-    own_menus = menus.all_changes(before.menus, (key, _, row) => may_save(library, key.0, row))
-    kept_own_menus = tx.keeps_rule("a library changes only its own menus", own_menus)
-    proved require kept_own_menus
-
-    devices_have_readers = devices.all_changes(before.devices, ((owner, reader_id, _), _, row) => {
-      row is none or readers.has((owner, reader_id))
-    })
-
-    tx.guard_rule("a device belongs to a reader", devices_have_readers)
-
-    visits_have_readers = visits.all_changes(before.visits, ((owner, reader_id, _), _, row) => {
-      row is none or readers.has((owner, reader_id))
-    })
-
-    tx.guard_rule("a visit belongs to a reader", visits_have_readers)
-
-    nothing_left = readers.all_changes(before.readers, (key, _, row) => {
-      row is not none or (devices.count_under(key) == 0 and visits.count_under(key) == 0)
-    })
-
-    kept_nothing_left = tx.keeps_rule("a removed reader leaves no device or visit", nothing_left)
-    proved require kept_nothing_left
-
-    menus_exist = devices.all_changes(before.devices, ((owner, _, _), _, row) => {
-      id = row?.read(pass)?.menu_id else return true
-      menus.has((owner, id))
-    })
-
-    kept_menus_exist = tx.keeps_rule("a device's menu is one of its library's", menus_exist)
-    proved require kept_menus_exist
-
-    used_menus_stay = menus.all_changes(before.menus, ((owner, id), _, row) => {
-      row is not none or not after.is_menu_in_use(owner, id)
-    })
-
-    kept_used_menus_stay = tx.keeps_rule("a menu that's in use isn't removed", used_menus_stay)
-    proved require kept_used_menus_stay
-
-    tx.guard_rule(
-      "a library's readers are within its quota",
-      readers.count_under(library) <= max_readers,
-      message: "This library has too many readers.",
-    )
-
-    devices_fit = devices.all_changes(before.devices, ((owner, reader_id, _), _, _) => {
-      devices.count_under((owner, reader_id)) <= max_devices_for_reader
-    })
-
-    tx.guard_rule(
-      "devices are within their quotas",
-      devices_fit and devices.count_under(library) <= max_devices,
-      message: "This reader or this library has too many devices.",
-    )
-
-    tx.guard_rule(
-      "a library's visits are within its quota",
-      visits.count_under(library) <= max_visits,
-      message: "This library has too many visits.",
-    )
-
-    tx.guard_rule(
-      "a library's menus are within its quota",
-      menus.count_under(library) <= max_menus,
-      message: "This library has too many menus.",
-    )
-
+    // This has to stay here: only a function with a `proved require` of its own passes those of its
+    // helpers on to the routes.
     if not tx.skips_proof {
       proved require if before.has_no_orphans() { after.has_no_orphans() }
     }
   }
 }
 
-// Whether every device and every visit belongs to a reader.
-spec fn State.has_no_orphans(self) -> Bool {
-  every library: Text, reader_id: Text, id: Text {
-    if @readers.row((library, reader_id)) is none {
-      @devices.row((library, reader_id, id)) is none
-        and @visits.row((library, reader_id, id)) is none
-    }
-  }
+// Together these keep a reader from seeing a sentence twice.
+fn deck_rules(before: State, after: State, pass: private_rows.Reader, edit tx: Tx) {
+  decks_move_on = tx.keeps_rule(
+    "a reader's deck never goes back",
+    after.readers.all_changes(before.readers, (_, old_row, new_row) => {
+      match (old_row?.read(pass), new_row?.read(pass)) {
+        (some(earlier), some(later)) => after.deck_of(later).follows(before.deck_of(earlier))
+        else => true
+      }
+    }),
+  )
+  proved require decks_move_on
+
+  // The counts move every deck, even one whose row hasn't changed, so they mustn't fall. And if
+  // `full_restores` didn't keep up, a restore would pass for an older build's, and skip too few.
+  added = Int(after.restores) - before.restores
+  counts_rise_together = tx.keeps_rule(
+    "the two counts of restores only rise, and by the same amount",
+    added >= 0 and Int(after.full_restores) - before.full_restores == added,
+  )
+  proved require counts_rise_together
+
+  trials_are_fresh = tx.keeps_rule(
+    "a new trial has a sentence that was just dealt",
+    after.visits.all_changes(before.visits, ((owner, reader_id, _), old_row, new_row) => {
+      trial = new_row?.read(pass)?.open_trial else return true
+      if old_row?.read(pass)?.open_trial == trial { return true }
+      earlier = before.readers.get((owner, reader_id))?.read(pass) else return false
+      later = after.readers.get((owner, reader_id))?.read(pass) else return false
+      not before.deck_of(earlier).has_dealt(trial) and later.deck.has_dealt(trial)
+    }),
+  )
+  proved require trials_are_fresh
 }
 
-pub proof fn new_state_has_no_orphans() { claim State {}.has_no_orphans() }
+fn visit_rules(before: State, after: State, pass: private_rows.Reader, edit tx: Tx) {
+  readings_are_kept = tx.keeps_rule(
+    "a search changes only by a result or its correction",
+    after.visits.all_changes(before.visits, (_, old_row, new_row) => {
+      later = new_row?.read(pass) else return true
+      earlier = old_row?.read(pass) else return later.search.readings.is_empty()
+      later.search == earlier.search
+        or adds_open_trial(earlier, later)
+        or corrects_latest_result(earlier, later)
+    }),
+  )
+  proved require readings_are_kept
+
+  details_are_kept = tx.keeps_rule(
+    "a visit keeps its screen, its date and its kind",
+    after.visits.all_changes(before.visits, (_, old_row, new_row) => {
+      later = new_row?.read(pass) else return true
+      earlier = old_row?.read(pass) else return true
+      later.search.screen == earlier.search.screen
+        and later.started_at == earlier.started_at
+        and later.is_side_test == earlier.is_side_test
+    }),
+  )
+  proved require details_are_kept
+}
 
 // Whether `later` has all of the earlier readings, and one more in the look that the open trial was
 // shown in. That trial has to be closed, so that it can't count again.
@@ -263,8 +189,130 @@ fn corrects_latest_result(earlier: Visit, later: Visit) -> Bool {
       or (later.open_trial == earlier.open_trial and now.next?.look == was.next?.look))
 }
 
+fn owner_rules(before: State, after: State, edit tx: Tx) {
+  library = copy tx.user_id
+
+  own_readers = tx.keeps_rule(
+    "a library changes only its own readers",
+    after.readers.all_changes(before.readers, (key, _, row) => may_save(library, key.0, row)),
+  )
+  proved require own_readers
+
+  own_devices = tx.keeps_rule(
+    "a library changes only its own devices",
+    after.devices.all_changes(before.devices, (key, _, row) => may_save(library, key.0, row)),
+  )
+  proved require own_devices
+
+  own_visits = tx.keeps_rule(
+    "a library changes only its own visits",
+    after.visits.all_changes(before.visits, (key, _, row) => may_save(library, key.0, row)),
+  )
+  proved require own_visits
+
+  own_menus = tx.keeps_rule(
+    "a library changes only its own menus",
+    after.menus.all_changes(before.menus, (key, _, row) => may_save(library, key.0, row)),
+  )
+  proved require own_menus
+}
+
 // A row has to be under the library's own key, and readable by that library alone. A row that's
 // being removed is none.
 fn may_save<T>(library: Str, key_owner: Str, row: Private<T>?) -> Bool {
   key_owner == library and (row is none or row?.owner == library)
+}
+
+// The first two rules can't be proved as they stand. A proof starts from any rows at all, and a
+// route that edits a device or a visit doesn't look up its reader. So `State.rules` proves instead
+// that no change makes the first orphan.
+fn orphan_rules(before: State, after: State, edit tx: Tx) {
+  State { readers, devices, visits, .. } = after
+  tx.guard_rule(
+    "a device belongs to a reader",
+    devices.all_changes(before.devices, ((owner, reader_id, _), _, row) => {
+      row is none or readers.has((owner, reader_id))
+    }),
+  )
+
+  tx.guard_rule(
+    "a visit belongs to a reader",
+    visits.all_changes(before.visits, ((owner, reader_id, _), _, row) => {
+      row is none or readers.has((owner, reader_id))
+    }),
+  )
+
+  nothing_is_left = tx.keeps_rule(
+    "a removed reader leaves no device or visit",
+    readers.all_changes(before.readers, (key, _, row) => {
+      row is not none or (devices.count_under(key) == 0 and visits.count_under(key) == 0)
+    }),
+  )
+  proved require nothing_is_left
+}
+
+// Whether every device and every visit belongs to a reader.
+spec fn State.has_no_orphans(self) -> Bool {
+  every library: Text, reader_id: Text, id: Text {
+    if @readers.row((library, reader_id)) is none {
+      @devices.row((library, reader_id, id)) is none
+        and @visits.row((library, reader_id, id)) is none
+    }
+  }
+}
+
+pub proof fn new_state_has_no_orphans() { claim State {}.has_no_orphans() }
+
+fn menu_rules(before: State, after: State, pass: private_rows.Reader, edit tx: Tx) {
+  menus_exist = tx.keeps_rule(
+    "a device's menu is one of its library's",
+    after.devices.all_changes(before.devices, ((owner, _, _), _, row) => {
+      id = row?.read(pass)?.menu_id else return true
+      after.menus.has((owner, id))
+    }),
+  )
+  proved require menus_exist
+
+  used_menus_stay = tx.keeps_rule(
+    "a menu that's in use isn't removed",
+    after.menus.all_changes(before.menus, ((owner, id), _, row) => {
+      row is not none or not after.is_menu_in_use(owner, id)
+    }),
+  )
+  proved require used_menus_stay
+}
+
+// These aren't proved, because routes are meant to run into them. No route tests a quota itself:
+// a rule that has a message refuses the request with 409.
+fn quota_rules(before: State, after: State, edit tx: Tx) {
+  State { readers, devices, visits, menus, .. } = after
+  library = copy tx.user_id
+
+  tx.guard_rule(
+    "a library's readers are within its quota",
+    readers.count_under(library) <= max_readers,
+    message: "This library has too many readers.",
+  )
+
+  devices_fit = devices.all_changes(before.devices, ((owner, reader_id, _), _, _) => {
+    devices.count_under((owner, reader_id)) <= max_devices_for_reader
+  })
+
+  tx.guard_rule(
+    "devices are within their quotas",
+    devices_fit and devices.count_under(library) <= max_devices,
+    message: "This reader or this library has too many devices.",
+  )
+
+  tx.guard_rule(
+    "a library's visits are within its quota",
+    visits.count_under(library) <= max_visits,
+    message: "This library has too many visits.",
+  )
+
+  tx.guard_rule(
+    "a library's menus are within its quota",
+    menus.count_under(library) <= max_menus,
+    message: "This library has too many menus.",
+  )
 }

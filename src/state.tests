@@ -189,8 +189,9 @@ test "a restore's skip can't be undone" {
   add_reader(edit before, "elm", 0)
   before.count_restore()
 
+  undoing = each(0..3)
   var after = copy before
-  match each(0..3) {
+  match undoing {
     0 => after.restores = 0
     1 => after.full_restores = 0
     else => after.readers.put(("elm", "0"), Private("elm", Reader {
@@ -200,7 +201,12 @@ test "a restore's skip can't be undone" {
   }
 
   saved_state.run_rules(before, after, edit tx)
-  expect tx.broken_rule.map(rule => "{rule}") == "a reader's deck never goes back"
+  expect tx.broken_rule.map(rule => "{rule}")
+    == if undoing < 2 {
+      "the two counts of restores only rise, and by the same amount"
+    } else {
+      "a reader's deck never goes back"
+    }
 }
 
 // A visit in which she took these times, and whose last trial is closed.
