@@ -6,15 +6,23 @@ import ./reading/samples { inky, tablet }
 import ./reading/search { Search }
 import ./reading/sentences { SentenceNumber }
 
-// Returns whether the rules let `library` make this edit, starting from a State in which the
-// library "elm" has one reader, who has been dealt sentence 0.
-fn is_allowed(library: Str, make_edit: fn(edit State)) -> Bool {
-  var before = State {}
-  before.readers.put(("elm", "0"), Private("elm", ada_after(1)))
+// Returns the first rule that `library` breaks by making this edit to `before`, if there is one.
+fn broken_rule(before: State, library: Str, make_edit: fn(edit State)) -> Text? {
   var after = copy before, tx = saved_state.fake_tx(library, Moment.epoch())
   make_edit(edit after)
   saved_state.run_rules(before, after, edit tx)
-  tx.broken_rule is none
+  tx.broken_rule.map(rule => "{rule}")
+}
+
+// The library "elm" has one reader, who has been dealt that many sentences, starting with 0.
+fn state_with_ada(deals: Int = 1) -> State {
+  var state = State {}
+  state.readers.put(("elm", "0"), Private("elm", ada_after(deals)))
+  state
+}
+
+fn is_allowed(library: Str, make_edit: fn(edit State)) -> Bool {
+  broken_rule(state_with_ada(), library, make_edit) is none
 }
 
 fn ada() -> Reader { Reader { name: "Ada", deck: Deck(0) } }
@@ -85,20 +93,15 @@ test "a visit is added only by its reader's library" {
 
 test "a device or a visit is removed only by its own library" {
   (library, is_device) = (each("elm", "oak"), each(true, false))
-  var before = State {}, tx = saved_state.fake_tx(library, Moment.epoch())
-  add_reader(edit before, "elm", 0)
+  var before = state_with_ada()
   add_device(edit before, "elm", 0, 0)
   add_visit(edit before, "elm", 0, 0)
+  key = ("elm", "0", "0")
+  broken = broken_rule(before, library, state => {
+    if is_device { state.devices.remove(key) } else { state.visits.remove(key) }
+  })
 
-  var after = copy before
-  if is_device {
-    after.devices.remove(("elm", "0", "0"))
-  } else {
-    after.visits.remove(("elm", "0", "0"))
-  }
-
-  saved_state.run_rules(before, after, edit tx)
-  expect (tx.broken_rule is none) == (library == "elm")
+  expect (broken is none) == (library == "elm")
 }
 
 test "a device or a visit can't be saved for another library to read" {
@@ -126,26 +129,19 @@ fn add_device_with_menu(edit state: State, library: Str) {
 
 test "a device's menu is one of its library's" {
   owner = each("elm", "oak")
-  var before = State {}, tx = saved_state.fake_tx("elm", Moment.epoch())
-  add_reader(edit before, "elm", 0)
+  var before = state_with_ada()
   add_menu(edit before, owner)
-
-  var after = copy before
-  add_device_with_menu(edit after, "elm")
-  saved_state.run_rules(before, after, edit tx)
-  expect (tx.broken_rule is none) == (owner == "elm")
+  broken = broken_rule(before, "elm", state => add_device_with_menu(edit state, "elm"))
+  expect (broken is none) == (owner == "elm")
 }
 
 test "a menu is removed only if none of its library's devices uses it" {
   user = each("elm", "oak")
-  var before = State {}, tx = saved_state.fake_tx("elm", Moment.epoch())
+  var before = State {}
   for library in ["elm", "oak"] { add_menu(edit before, library) }
   add_device_with_menu(edit before, user)
-
-  var after = copy before
-  after.menus.remove(("elm", "inky"))
-  saved_state.run_rules(before, after, edit tx)
-  expect (tx.broken_rule is none) == (user == "oak")
+  broken = broken_rule(before, "elm", state => state.menus.remove(("elm", "inky")))
+  expect (broken is none) == (user == "oak")
 }
 
 test "a reader's deck never goes back" {
@@ -170,43 +166,31 @@ test "a new trial has a sentence that was just dealt" {
 }
 
 test "a sentence that a restore skipped can't be dealt" {
-  var before = State {}
-  add_reader(edit before, "elm", 0)
+  var before = state_with_ada(deals: 0)
   before.count_restore()
 
   is_caught_up = each(true, false)
   var deck = if is_caught_up { before.deck_of(ada()) } else { ada().deck }
   visit = new_visit().with_trial(deck.deal() else panic("she has sentences left"))
-  var after = copy before, tx = saved_state.fake_tx("elm", Moment.epoch())
-  after.readers.put(("elm", "0"), Private("elm", Reader { ..ada(), deck }))
-  after.visits.put(("elm", "0", "0"), Private("elm", visit))
-  saved_state.run_rules(before, after, edit tx)
-  expect (tx.broken_rule is none) == is_caught_up
+  broken = broken_rule(before, "elm", state => {
+    state.readers.put(("elm", "0"), Private("elm", Reader { ..ada(), deck }))
+    state.visits.put(("elm", "0", "0"), Private("elm", visit))
+  })
+
+  expect (broken is none) == is_caught_up
 }
 
 test "a restore's skip can't be undone" {
-  var before = State {}, tx = saved_state.fake_tx("elm", Moment.epoch())
-  add_reader(edit before, "elm", 0)
+  var before = state_with_ada(deals: 0)
   before.count_restore()
 
-  undoing = each(0..3)
-  var after = copy before
-  match undoing {
-    0 => after.restores = 0
-    1 => after.full_restores = 0
-    else => after.readers.put(("elm", "0"), Private("elm", Reader {
-      ..ada(),
-      deck: Deck(0, restores: 1),
-    }))
-  }
+  counts_rule = "the two counts of restores only rise, and by the same amount"
+  expect broken_rule(before, "elm", state => state.restores = 0) == counts_rule
+  expect broken_rule(before, "elm", state => state.full_restores = 0) == counts_rule
 
-  saved_state.run_rules(before, after, edit tx)
-  expect tx.broken_rule.map(rule => "{rule}")
-    == if undoing < 2 {
-      "the two counts of restores only rise, and by the same amount"
-    } else {
-      "a reader's deck never goes back"
-    }
+  unskipped = Private("elm", Reader { ..ada(), deck: Deck(0, restores: 1) })
+  expect broken_rule(before, "elm", state => state.readers.put(("elm", "0"), unskipped))
+    == "a reader's deck never goes back"
 }
 
 // A visit in which she took these times, and whose last trial is closed.
@@ -233,14 +217,12 @@ fn Visit.with_trial(take self, trial: SentenceNumber) -> Visit {
 
 // Returns the rule that's broken by saving `later` over `earlier`, as sentence 1 is dealt.
 fn rule_broken_by(earlier: Visit?, later: Visit) -> Text? {
-  var before = State {}, tx = saved_state.fake_tx("elm", Moment.epoch())
-  before.readers.put(("elm", "0"), Private("elm", ada_after(1)))
+  var before = state_with_ada()
   if earlier is some(visit) { before.visits.put(("elm", "0", "0"), Private("elm", visit)) }
-  var after = copy before
-  after.readers.put(("elm", "0"), Private("elm", ada_after(2)))
-  after.visits.put(("elm", "0", "0"), Private("elm", later))
-  saved_state.run_rules(before, after, edit tx)
-  tx.broken_rule.map(rule => "{rule}")
+  broken_rule(before, "elm", state => {
+    state.readers.put(("elm", "0"), Private("elm", ada_after(2)))
+    state.visits.put(("elm", "0", "0"), Private("elm", later))
+  })
 }
 
 test "a trial may be begun, replaced, interrupted or given its reading" {
@@ -320,18 +302,14 @@ test "a visit keeps its screen, its date and its kind" {
 }
 
 test "a removed reader leaves no device or visit" {
-  var before = State {}, tx = saved_state.fake_tx("elm", Moment.epoch())
-  add_reader(edit before, "elm", 0)
+  var before = state_with_ada()
   if each(true, false) {
     add_device(edit before, "elm", 0, 0)
   } else {
     add_visit(edit before, "elm", 0, 0)
   }
 
-  var after = copy before
-  after.readers.remove(("elm", "0"))
-  saved_state.run_rules(before, after, edit tx)
-  expect tx.broken_rule is not none
+  expect broken_rule(before, "elm", state => state.readers.remove(("elm", "0"))) is not none
 }
 
 test "a closed library's records are deleted, and nobody else's are" {
