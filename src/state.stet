@@ -37,7 +37,7 @@ pub type State {
   pub visits: store.Table<(Text, Text, Text), Private<Visit>> = store.Table(),
   pub menus: store.Table<(Text, Text), Private<Menu>> = store.Table(),
   pub readonly restores: Restores = 0,
-  pub readonly full_restores: Restores = 0,  // not those of older builds, which skipped fewer
+  full_restores: Restores = 0,  // those that didn't have an older build's shorter skip
 }
 
 pub State is store.Tables
@@ -53,7 +53,21 @@ pub fn State.count_restore(edit self) {
 }
 
 // A reader's deck, less what restores have skipped. Her saved one may be behind.
-pub fn State.deck_of(self, reader: Reader) -> Deck { reader.deck.as_of(@restores, @full_restores) }
+pub fn State.deck_of(self, reader: Reader) -> Deck {
+  claim result.first == reader.deck.first
+    and result.restores == max(reader.deck.restores, @restores)
+  claim {
+    missed = Int(result.restores) - reader.deck.restores
+    short = max(missed - @full_restores, 0)
+    by_short = if 1 <= short <= 3 { 3_782 } else { 1_000 * short }
+    result.dealt == min(reader.deck.dealt + by_short + 3_782 * (missed - short), sentences.supply)
+  }
+
+  reader.deck.after_older_builds(@older_builds_restores()).as_of(@restores)
+}
+
+// This is 0 unless the data was restored under a build that didn't have `full_restores`.
+fn State.older_builds_restores(self) -> Int { Int(@restores) - @full_restores }
 
 pub fn State.is_menu_in_use(self, library: Str, id: Str) -> Bool {
   @devices.count_by(it => it.menu, (library, id)) > 0

@@ -15,6 +15,10 @@ pub type SentenceNumber = Int where 0 <= it < supply
 
 // Each number has its own sentence. All three phrases move on from one number to the next, so that
 // a reader can't guess a sentence from those that she has just read.
+//
+// A lap is 61 sentences, which go once through each list, and a round is 61 laps. Each lap shifts
+// the deeds by one place against the people, and the endings by two. Each round shifts the endings
+// by one more. So the 61 rounds have every combination once.
 pub fn text_of(number: SentenceNumber) -> Text {
   claim never panics
 
@@ -30,13 +34,11 @@ type Dealt = Int where 0 <= it <= supply
 // How many times the data has been put back from a copy.
 pub type Restores = u32
 
-// A copy doesn't know what she has been dealt since it was made, so a restore skips this many. Most
-// numbers would land on phrases that she has just read. A round and a lap move each list on by only
-// a few places, and each by a different number, so the phrases of a lost sentence are split up.
-const full_skip = count * count + count
-
-// What older builds skipped. A saved deck may not have caught up with their restores yet.
-const short_skip = 1_000
+// A copy doesn't know what she has been dealt since it was made, so a restore skips 3,782
+// sentences. Most numbers would land on phrases that she has just read. This one is a round and a
+// lap, so each list goes on from about where she left it: the people from the same place, the deeds
+// one further on, and the endings three. Those differ, so a lost sentence's phrases are split up.
+const restore_skip = count * count + count
 
 // One reader's way through the sentences. Readers start at different places, so that one who has
 // overheard another's visit is unlikely to get the same sentences.
@@ -52,23 +54,12 @@ pub fn Deck.new(first: SentenceNumber, restores: Restores = 0) -> Deck { Deck { 
 
 // This deck as it stands after that many restores in all. A restore only adds to the count, and a
 // saved deck catches up when it's next dealt from, so one small change moves every reader on.
-//
-// The latest `full_restores` each have a full skip. Those before have short ones, but together at
-// least a full one, to keep her phrases apart.
-pub fn Deck.as_of(self, restores: Restores, full_restores: Restores) -> Deck {
+pub fn Deck.as_of(self, restores: Restores) -> Deck {
   claim result.first == @first and result.restores == max(@restores, restores)
-  claim {
-    missed = Int(result.restores) - @restores
-    short = max(missed - full_restores, 0)
-    by_short = if 1 <= short <= 3 { 3_782 } else { 1_000 * short }
-    result.dealt == min(@dealt + by_short + 3_782 * (missed - short), supply)
-  }
+  claim result.dealt == min(@dealt + 3_782 * (Int(result.restores) - @restores), supply)
 
   if restores <= @restores { return self }
-  missed = Int(restores - @restores)
-  full = min(missed, Int(full_restores))
-  var skipped = full * full_skip
-  if missed > full { skipped += max((missed - full) * short_skip, full_skip) }
+  skipped = Int(restores - @restores) * restore_skip
   Deck { first: @first, dealt: min(@dealt + skipped, supply), restores }
 }
 
@@ -97,4 +88,19 @@ pub fn Deck.follows(self, earlier: Deck) -> Bool {
   }
 
   @first == earlier.first and @dealt >= earlier.dealt
+}
+
+// The rest is only for data in which an older build counted restores.
+
+const older_restore_skip = 1_000
+
+// This deck after the restores that older builds counted, which come before all others. They still
+// skip what they did then, since 61 of today's skips would leave her no sentences. But any that she
+// has yet to catch up with skip at least 3,782 together, to keep her phrases apart.
+pub fn Deck.after_older_builds(self, their_restores: Int) -> Deck {
+  claim result.first == @first and result.restores == max(Int(@restores), their_restores)
+
+  if their_restores <= @restores { return self }
+  skipped = max((their_restores - @restores) * older_restore_skip, restore_skip)
+  Deck { first: @first, dealt: min(@dealt + skipped, supply), restores: Restores(their_restores) }
 }

@@ -34,7 +34,7 @@ test "no phrase comes twice in 50 sentences, with a restore anywhere or with non
   for restore_at in 0..=50 {
     var deck = Deck(first), seen = Set<Text>()
     for at in 0..50 {
-      if at == restore_at { deck = deck.as_of(1, 1) }
+      if at == restore_at { deck = deck.as_of(restores: 1) }
       seen.extend(deck.deal_phrases())
     }
 
@@ -45,12 +45,18 @@ test "no phrase comes twice in 50 sentences, with a restore anywhere or with non
 test "a sentence after a restore shares at most one phrase with any that was lost" (
   first: SentenceNumber,
 ) {
-  var lost = Deck(first), restored = Deck(first).as_of(1, 1)
+  var lost = Deck(first), restored = Deck(first).as_of(restores: 1)
   unknown = List.filled_by(50, _ => lost.deal_phrases())
   for _ in 0..50 {
     dealt = restored.deal_phrases()
     expect unknown.all(sentence => sentence.count(phrase => dealt.has(phrase)) <= 1)
   }
+}
+
+test "older builds' restores skip 1,000 each, and at least 3,782 in all" {
+  (restores, dealt) = each((0, 0), (1, 3_782), (3, 3_782), (4, 4_000), (227, 226_981))
+  deck = Deck(7).after_older_builds(restores)
+  expect deck.dealt == dealt and deck.after_older_builds(restores) == deck
 }
 
 // Saved decks depend on which sentence each number stands for.
