@@ -1,6 +1,5 @@
 // What a reader should pick from a device's menu, or why it has nothing for her.
-import ./comparison { beats_the_rest, has_higher_average, is_faster }
-import ./fluency { is_confirmed }
+import ./fluency { is_confirmed, Reading, speeds_in, total_speed }
 import ./look { Colors, Look, Spacing }
 import ./menu { Menu, SchemeEntry, SizeEntry, SpacingEntry }
 import ./print { print_for }
@@ -101,12 +100,12 @@ pub fn choose(search: Search, menu: Menu, screen: Screen) -> Verdict {
     return :sizes_too_small(Millimeters.of(distance_mm))
   }
 
-  trial = print_for(Look { ..pair, font_px: size.font_px }, screen, screen)
+  print = print_for(Look { ..pair, font_px: size.font_px }, screen, screen)
   :choice(Choice {
     size,
     spacing: menu.spacing_for(pair) else panic("the menu has her pair"),
     scheme: menu.scheme_for(pair) else panic("the menu has her pair"),
-    characters_per_line: trial.characters_per_line,
+    characters_per_line: print.characters_per_line,
   })
 }
 
@@ -168,4 +167,29 @@ fn best_pair(search: Search, hers: Look, menu: Menu) -> Look? {
   }
 
   fastest
+}
+
+spec fn times_read(look: Look, readings: [Reading]) -> Int { readings.count(it => it.look == look) }
+
+spec fn has_higher_average(look: Look, other: Look, readings: [Reading]) -> Bool {
+  speeds_in(look, readings) * times_read(other, readings)
+    > speeds_in(other, readings) * times_read(look, readings)
+}
+
+// A look that beats the leader beats whatever didn't.
+proof fn beats_the_rest(look: Look, leader: Look, other: Look, readings: [Reading]) {
+  claim if has_higher_average(look, leader, readings)
+      and not has_higher_average(other, leader, readings)
+      and readings.any(it => it.look == other) {
+    has_higher_average(look, other, readings)
+  }
+}
+
+// Whether her average speed in `look` is above that in `other`. It's multiplied out, so that
+// neither average is rounded.
+fn is_faster(look: Look, other: Look, readings: [Reading]) -> Bool {
+  claim result == has_higher_average(look, other, readings)
+
+  total_speed(look, readings) * readings.count(it => it.look == other)
+    > total_speed(other, readings) * readings.count(it => it.look == look)
 }

@@ -1,4 +1,4 @@
-// What one reading of a sentence shows: how fast it was, and whether it was fluent.
+// What readings of sentences show: how fast she was, and whether she was fluent.
 import ./look { Look }
 import ./sentences { word_count }
 
@@ -67,4 +67,14 @@ pub fn is_confirmed(look: Look, readings: [Reading], best: Speed) -> Bool {
   claim result == (readings.count(it => it.look == look and it.is_fluent(best)) >= 2)
 
   readings.count(reading => reading.look == look and reading.is_fluent(best)) >= 2
+}
+
+// What claims go by. It's kept apart from `total_speed`, so that one slip can't change both.
+pub spec fn speeds_in(look: Look, readings: [Reading]) -> Int {
+  readings.sum(it => if it.look == look { it.speed() } else { 0 })
+}
+
+// Her speeds in `look`, added up.
+pub fn total_speed(look: Look, readings: [Reading]) -> Int {
+  readings.sum(reading => if reading.look == look { reading.speed() } else { 0 })
 }

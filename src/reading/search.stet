@@ -1,9 +1,9 @@
 // One visit's search for comfortable print: which look to try next, and which to recommend.
 import json { Json }
 import server/store
-import ./comparison
 import ./fluency { is_confirmed, MissedWords, Reading, ReadingMs, Speed }
 import ./look { Colors, font_sizes, Look }
+import ./look_comparison
 import ./print { Print, print_for }
 import ./screen { convert, looks_as_large, Screen, smaller_is_transitive }
 import ./staircase
@@ -192,11 +192,13 @@ fn Search.record_size(edit self, stage: Stage, reading: Reading) {
 }
 
 fn Search.compare_spacing(edit self) {
-  if not @continue_with(:spacing, comparison.spacings(@current(), @screen)) { @compare_colors() }
+  if not @continue_with(:spacing, look_comparison.spacings(@current(), @screen)) {
+    @compare_colors()
+  }
 }
 
 fn Search.compare_colors(edit self) {
-  if not @continue_with(:colors, comparison.color_schemes(@current())) { @next = none }
+  if not @continue_with(:colors, look_comparison.color_schemes(@current())) { @next = none }
 }
 
 fn Search.current(self) -> Look {
@@ -207,12 +209,12 @@ fn Search.current(self) -> Look {
 // and returns false.
 fn Search.continue_with(edit self, stage: Stage, looks: [Look]) -> Bool {
   compared = @readings[@comparison_start..]
-  if comparison.next_look(looks, compared.size) is some(look) {
+  if look_comparison.next_look(looks, compared.size) is some(look) {
     @next = Step { stage, look }
     return true
   }
 
-  @recommended = comparison.winner(@current(), compared, @best_speed)
+  @recommended = look_comparison.winner(@current(), compared, @best_speed)
   @comparison_start = @readings.size
   false
 }

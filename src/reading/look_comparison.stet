@@ -1,5 +1,5 @@
-// Compares the look that a reader has so far with others of the same size.
-import ./fluency { is_confirmed, Reading, Speed }
+// Within one visit, compares the look that a reader has so far with others of the same size.
+import ./fluency { is_confirmed, Reading, Speed, speeds_in, total_speed }
 import ./look { Colors, Look, Spacing }
 import ./screen { Screen }
 
@@ -23,10 +23,6 @@ pub fn color_schemes(current: Look) -> List<Look> {
 pub fn next_look(looks: [Look], done: Size) -> Look? {
   if looks.size < 2 { return none }
   (looks + looks.reversed()).get(done)
-}
-
-spec fn speeds_in(look: Look, readings: [Reading]) -> Int {
-  readings.sum(it => if it.look == look { it.speed() } else { 0 })
 }
 
 // Whether she was fluent in `rival` twice, and at least 5% faster than in `current`.
@@ -53,33 +49,4 @@ pub fn winner(current: Look, readings: [Reading], best: Speed) -> Look {
   is_clear =
     total_speed(fastest, readings) * 100 >= total_speed(current, readings) * least_percent_to_win
   if is_clear { fastest } else { current }
-}
-
-spec fn times_read(look: Look, readings: [Reading]) -> Int { readings.count(it => it.look == look) }
-
-pub spec fn has_higher_average(look: Look, other: Look, readings: [Reading]) -> Bool {
-  speeds_in(look, readings) * times_read(other, readings)
-    > speeds_in(other, readings) * times_read(look, readings)
-}
-
-// A look that beats the leader beats whatever didn't.
-pub proof fn beats_the_rest(look: Look, leader: Look, other: Look, readings: [Reading]) {
-  claim if has_higher_average(look, leader, readings)
-      and not has_higher_average(other, leader, readings)
-      and readings.any(it => it.look == other) {
-    has_higher_average(look, other, readings)
-  }
-}
-
-// Whether her average speed in `look` is above that in `other`. It's multiplied out, so that
-// neither average is rounded.
-pub fn is_faster(look: Look, other: Look, readings: [Reading]) -> Bool {
-  claim result == has_higher_average(look, other, readings)
-
-  total_speed(look, readings) * readings.count(it => it.look == other)
-    > total_speed(other, readings) * readings.count(it => it.look == look)
-}
-
-fn total_speed(look: Look, readings: [Reading]) -> Int {
-  readings.sum(reading => if reading.look == look { reading.speed() } else { 0 })
 }
