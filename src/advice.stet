@@ -1,4 +1,4 @@
-// The routes that tell a reader what her visits found.
+// The route that gives a reader her settings for each of her devices.
 import error
 import json { Json }
 import server/http { Request, SignedIn }
@@ -7,15 +7,13 @@ import ./access { saved_device, saved_menu, saved_visit, Viewer }
 import ./reading/choice { Choice, choose, has_fluent_pair, has_large_size }
 import ./reading/print { Print }
 import ./reading/screen { Millimeters }
-import ./reading/search { leaves_standing_is_transitive, Search }
-import ./reading/trend { SizeChange }
-import ./reading/visit { Visit }
+import ./reading/search { Search }
 import ./state { database, Device, State }
+import ./visit_picking { named_visit, source_of_settings, still_stands }
 import ./visits { VisitResponse }
 
 pub fn add_routes(edit router: http.Router<Text>) {
   router.read("GET /readers/:reader_id/settings", show_settings)
-  router.read("GET /readers/:reader_id/comparison", compare)
 }
 
 data WhichVisit is http.Query { visit_id: Text? }
@@ -80,16 +78,17 @@ fn her_settings(state: State, viewer: Viewer, reader_id: Str, wanted: Text?) -> 
     }
   }
 
-  // A side test is never the source unless she names it.
+  // A side test is never the source unless she names it. This isn't a repeat: `still_stands` takes
+  // `counts_by_default` on trust, so a slip in that would leave the claim above true.
   claim if succeeds and wanted is none {
     saved_visit(state, viewer, reader_id, result.visit.id)?.is_side_test == false
   }
 
   devices = access.devices(state, viewer, reader_id)
-  (id, visit) = if wanted is none {
-    source_of_settings(state, viewer, reader_id)
+  (id, visit) = if wanted is some(named_id) {
+    named_visit(state, viewer, reader_id, named_id)
   } else {
-    tested_visit(state, viewer, reader_id, wanted)
+    source_of_settings(state, viewer, reader_id)
   }
 
   // An older visit's settings would be too small for someone whose sight has faded since.
@@ -124,73 +123,6 @@ spec fn DeviceSettings.follows_menu(
   } else {
     @problem is none and @choice is some(choice) and choice.suits(search, menu, device.screen)
   }
-}
-
-// Whether a visit counts by default, and no later one that does says anything against it.
-spec fn still_stands(state: State, viewer: Viewer, reader_id: Str, id: Str) -> Bool {
-  saved_visit(state, viewer, reader_id, id) is some(visit)
-    and visit.counts_by_default()
-    and every later_id: Text {
-      if saved_visit(state, viewer, reader_id, later_id) is some(later) and id < later_id {
-        not later.counts_by_default() or later.search.leaves_standing(visit.search)
-      }
-    }
-}
-
-// Ids are in the order that visits began, so this goes from her first visit to her last.
-fn source_of_settings(state: State, viewer: Viewer, reader_id: Str) -> (Text, Visit) {
-  claim if succeeds {
-    saved_visit(state, viewer, reader_id, result.0) == result.1
-      and still_stands(state, viewer, reader_id, result.0)
-      and every id: Text {
-        if still_stands(state, viewer, reader_id, id) { result.0 <= id }
-      }
-  }
-
-  var source: (Text, Visit)? = none
-  for row in state.visits.all().under((viewer.library(), reader_id)) {
-    invariant if source is some((id, visit)) {
-      saved_visit(state, viewer, reader_id, id) == visit
-        and visit.counts_by_default()
-        and not _rest.rows_left().has((viewer.library(), reader_id, id))
-    }
-
-    // The visits that have been seen all began before those that are left.
-    invariant every id: Text, next_id: Text {
-      if saved_visit(state, viewer, reader_id, id) is not none
-          and not _rest.rows_left().has((viewer.library(), reader_id, id))
-          and _rest.rows_left().has((viewer.library(), reader_id, next_id)) {
-        id < next_id
-      }
-    }
-
-    // Those after the source leave it standing, and none of those before it still stands.
-    invariant every id: Text {
-      if saved_visit(state, viewer, reader_id, id) is some(seen)
-          and not _rest.rows_left().has((viewer.library(), reader_id, id))
-          and seen.counts_by_default() {
-        source is some((source_id, standing))
-          and (id <= source_id or seen.search.leaves_standing(standing.search))
-          and (source_id <= id or not still_stands(state, viewer, reader_id, id))
-      }
-    }
-
-    id = row.key().2
-    visit = access.visit(state, viewer, reader_id, id)
-    if not visit.counts_by_default() { continue }
-    if source is some((_, earlier)) {
-      if not visit.search.takes_over_from(earlier.search) { continue }
-      prove every between: Search {
-        not (between.leaves_standing(earlier.search) and visit.search.leaves_standing(between))
-      } by {
-        leaves_standing_is_transitive(earlier.search, between, visit.search)
-      }
-    }
-
-    source = (id, visit)
-  }
-
-  source else fail not_tested()
 }
 
 fn settings_for(
@@ -233,84 +165,4 @@ fn device_settings(
       hold_within_mm,
     }
   }
-}
-
-data WhichVisits is http.Query { earlier: Text?, later: Text? }
-
-data ComparisonResponse {
-  earlier: VisitResponse,
-  later: VisitResponse,
-  size: SizeChange,
-  words_per_minute_change: Int?,
-}
-
-ComparisonResponse is Json { writes_null = true }
-
-fn compare(
-  caller: SignedIn<Text>,
-  request: Request,
-  reader_id: Str,
-  which: WhichVisits,
-) -> ComparisonResponse {
-  database.read(request, state => {
-    viewer = access.viewer_for(caller)
-    _ = access.reader(state, viewer, reader_id)
-    (later_id, later) = tested_visit(state, viewer, reader_id, which.later)
-    (earlier_id, earlier) = tested_visit(state, viewer, reader_id, which.earlier, before: later_id)
-    error.check(earlier_id < later_id, "The earlier visit has to come before the later one.")
-
-    (was, now) = (earlier.search.best_speed, later.search.best_speed)
-    ComparisonResponse {
-      earlier: visits.describe(earlier_id, earlier),
-      later: visits.describe(later_id, later),
-      size: trend.size_change(earlier.search, later.search),
-      words_per_minute_change: if was > 0 and now > 0 { now - was } else { none },
-    }
-  })
-}
-
-// The visit that was asked for, or else the latest that counts by default. Ids are in the order
-// that visits began, so `before` leaves out that visit and all later ones.
-fn tested_visit(
-  state: State,
-  viewer: Viewer,
-  reader_id: Str,
-  wanted: Text?,
-  before: Str? = none,
-) -> (Text, Visit) {
-  claim if succeeds {
-    saved_visit(state, viewer, reader_id, result.0) == result.1
-      and result.1.search.has_tested_size()
-      and (wanted is none or wanted == result.0)
-  }
-
-  claim if succeeds and wanted is none {
-    not result.1.is_side_test and is_before(result.0, before) and every id: Text {
-      if saved_visit(state, viewer, reader_id, id) is some(other) and is_before(id, before) {
-        id <= result.0 or not other.counts_by_default()
-      }
-    }
-  }
-
-  if wanted is some(id) {
-    visit = access.visit(state, viewer, reader_id, id)
-    if visit.search.has_tested_size() { return (id, visit) }
-  } else {
-    for row in state.visits.all().under((viewer.library(), reader_id)).reversed() {
-      id = row.key().2
-      if before is some(limit) and id >= limit { continue }
-      visit = access.visit(state, viewer, reader_id, id)
-      if visit.counts_by_default() { return (id, visit) }
-    }
-  }
-
-  fail not_tested()
-}
-
-fn not_tested() -> error.Error {
-  error.conflict("That needs a visit on which her size was tested.", code: "size_not_tested")
-}
-
-spec fn is_before(id: Str, limit: Str?) -> Bool {
-  if limit is some(end) { id < end } else { true }
 }

@@ -68,6 +68,7 @@ import ./reading/sentences
 import ./reading/visit { Visit }
 import ./state { database }
 import ./trials
+import ./visit_comparison
 import ./visits
 
 // A saved row can only be read for the library that owns it. This trusts sign-in, and doesn't hide
@@ -95,6 +96,7 @@ fn add_routes(edit router: http.Router<Text>) {
   visits.add_routes(edit router)
   trials.add_routes(edit router)
   advice.add_routes(edit router)
+  visit_comparison.add_routes(edit router)
   router.health("/healthz", () => true)
 }
 

@@ -44,7 +44,9 @@ fn began_in_same_colors(earlier: Search, later: Search) -> Bool {
 }
 
 pub fn size_change(earlier: Search, later: Search) -> SizeChange {
-  // A trend is of her sight, so both sizes have to have been looked for in the same colors.
+  // A trend is of her sight, so both sizes have to have been looked for in the same colors. This
+  // isn't a repeat: the next claim takes `began_in_same_colors` on trust, so a slip in that would
+  // leave it true.
   claim if result != no_trend {
     earlier.readings.first()?.look.colors == later.readings.first()?.look.colors
   }
