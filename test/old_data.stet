@@ -3,39 +3,25 @@ import error
 import exec
 import io
 import json { Json }
-import settings
 import web
+import ./built_server { Made, sign_in, start, Trial, Visit }
 
-data Joined is Json { token: Text }
-data Made is Json { id: Text }
-data Print { font_px: Int }
-data Trial is Json { id: Int, print: Print }
-data Visit is Json { trials_completed: Int }
 data Refusal is Json { error: Text }
 
 // Starts the server on these files, and runs `check` as that library.
 fn with_old_data(files: [(Str, [u8])], check: fn(web.Client) fails error.Error | json.Error) {
   io.make_folders("data")
   for (name, contents) in files { io.save("data/{name}", contents) }
-
-  program = settings.program("PROGRAM") else panic("PROGRAM isn't set")
-  options = exec.Start { output: :pipe, error: :inherit, overrides: exec.any_environment() }
-  :started(server) = exec.start(program, options) else panic("the server didn't start")
-  if Exec.stream(server, :output)?.next() is none { panic("the server didn't start") }
-
-  url = settings.url("URL") else panic("URL isn't set")
-  var api = web.Client { site: web.site(url) }
-  token = api.post_json<Joined>("/login", `{"name":"elm","password":"elm password"}`).token
-  api.auth = web.bearer_from_secret(copy token, url)
-  check(api)
+  server = start()
+  check(sign_in("/login"))
   _ = exec.stop(server, :term, 10s)
   for name in io.list_names("data") { io.remove("data/{name}") }
 }
 
-// This has one reader, whose one visit has four results of 4,000 ms.
+// Ada is the only reader, and her one visit has four results of 4,000 ms.
 const before_corrections = embed "before_corrections/"
 
-const visit: Url =
+const adas_visit: Url =
   "/readers/066493afaee220db2667aed538bcd83c/visits/066493afaee9f018c0e010f4eb2fa489"
 
 const fourth_trial = 144_791
@@ -52,8 +38,11 @@ const slip = `{"reading_ms":40000,"missed_words":0}`
 
 fn correct(api: web.Client, trial: Int) -> web.Response {
   body = web.Body.json(`{"reading_ms":4000,"missed_words":0}`)
-  :response(reply) = api.send("{visit}/trials/{trial}/result", web.Request { method: "PUT", body })
-    else panic("the server didn't reply")
+  :response(reply) = api.send("{adas_visit}/trials/{trial}/result", web.Request {
+    method: "PUT",
+    body,
+  }) else panic("the server didn't reply")
+
   reply
 }
 
@@ -63,14 +52,14 @@ fn check_corrections(api: web.Client) {
     panic("an old result wasn't refused")
   }
 
-  if api.get(visit).text() != as_it_was_shown { panic("her visit has changed") }
+  if api.get(adas_visit).text() != as_it_was_shown { panic("her visit has changed") }
 
-  fifth = api.post_json<Trial>("{visit}/trials", "\{}").id
-  _ = api.post_json<Visit>("{visit}/trials/{fifth}/result", slip)
+  fifth = api.post_json<Trial>("{adas_visit}/trials", "\{}").id
+  _ = api.post_json<Visit>("{adas_visit}/trials/{fifth}/result", slip)
   if correct(api, fifth).parse_json<Visit>().trials_completed != 5 { panic("her count is wrong") }
 
   // After the slip, she'd have been shown 37 again.
-  if api.post_json<Trial>("{visit}/trials", "\{}").print.font_px != 24 {
+  if api.post_json<Trial>("{adas_visit}/trials", "\{}").print.font_px != 24 {
     panic("her fifth result wasn't corrected")
   }
 }

@@ -1,20 +1,13 @@
-// Checks the built server, with real sockets and files. It's run in an empty folder, with the
-// program's path in PROGRAM, a free port in PORT, and its address in URL.
+// Checks the built server, with real sockets and files.
 import exec
 import io
 import json { Json }
-import settings
 import unix
 import web
+import ./built_server { Made, Print, sign_in, start, Trial, Visit }
 
-data Login is Json { name: Text, password: Text }
-data Joined is Json { token: Text }
-data Made is Json { id: Text }
 data NewVisit is Json { device_id: Text }
-data Print is Json { font_px: Int }
-data Trial is Json { id: Int, sentence: Text, print: Print }
 data TrialResult is Json { reading_ms: Int, missed_words: Int }
-data Visit is Json { is_complete: Bool }
 data SizeEntry is Json { label: Text, font_px: Int }
 data SpacingEntry { label: Text, spacing: Text }
 data SchemeEntry { label: Text, colors: Text }
@@ -53,49 +46,44 @@ fn largest_menu() -> Text {
   json.encode(menu).replace("📕", `\ud83d\udcd5`).replace("📖", `\ud83d\udcd6`)
 }
 
-// Starts the server, and waits until it says that it's ready.
-fn start(variables: List<exec.EnvVar> = []) -> exec.Child {
-  program = settings.program("PROGRAM") else panic("PROGRAM isn't set")
-  options = exec.Start {
-    output: :pipe,
-    error: :inherit,
-    settings: variables,
-    overrides: exec.any_environment(),
-  }
-
-  :started(server) = exec.start(program, options) else panic("the server didn't start")
-  if Exec.stream(server, :output)?.next() is none { panic("the server didn't start") }
-  server
-}
-
-fn copy_folder(from: Path, to: Path) {
-  io.make_folders(to)
-  for name in io.list_names(from) { io.copy_file("{from}/{name}", "{to}/{name}") }
-}
-
-fn main() {
-  url = settings.url("URL") else panic("URL isn't set")
-  var api = web.Client { site: web.site(url) }, server = start()
-  login = Login { name: "elm", password: "a long password" }
-  token = api.post_json<Joined>("/join", json.encode(login)).token
-  api.auth = web.bearer_from_secret(copy token, url)
-  name = json.object().put("name", "é".repeat(100)).finish()
-  reader = api.post_json<Made>("/readers", name).id
-  device_id = api.post_json<Made>("/readers/{reader}/devices", tablet).id
+// Fills the library's quota with the largest menu, and returns the first one's id.
+fn add_largest_menus(api: web.Client) -> Text {
   menu = largest_menu()
-  menu_ids = List.filled_by(200, _ => api.post_json<Made>("/menus", menu).id)
-  if api.get_json<Menus>("/menus").menus.map(it => it.id) != menu_ids { panic("a menu is missing") }
-  with_menu = phone.replace(`"screen"`, `"menu_id":` + json.quote(menu_ids[0]) + `,"screen"`)
-  _ = api.post_json<Made>("/readers/{reader}/devices", with_menu)
-  visit = api.post_json<Made>("/readers/{reader}/visits", json.encode(NewVisit { device_id })).id
+  ids = List.filled_by(200, _ => api.post_json<Made>("/menus", menu).id)
+  if api.get_json<Menus>("/menus").menus.map(it => it.id) != ids { panic("a menu is missing") }
+  ids[0]
+}
 
+data Reader { path: Url, tablet_id: Text }
+
+// She has the longest name, a tablet, and a phone with that menu.
+fn add_reader(api: web.Client, menu_id: Str) -> Reader {
+  name = json.object().put("name", "é".repeat(100)).finish()
+  path: Url = "/readers/{api.post_json<Made>("/readers", name).id}"
+  tablet_id = api.post_json<Made>("{path}/devices", tablet).id
+  with_menu = phone.replace(`"screen"`, `"menu_id":` + json.quote(menu_id) + `,"screen"`)
+  _ = api.post_json<Made>("{path}/devices", with_menu)
+  Reader { path, tablet_id }
+}
+
+// Returns the new visit's path.
+fn start_visit(api: web.Client, reader: Reader) -> Url {
+  body = json.encode(NewVisit { device_id: reader.tablet_id })
+  "{reader.path}/visits/{api.post_json<Made>("{reader.path}/visits", body).id}"
+}
+
+fn begin_trial(api: web.Client, visit: Url) -> Trial {
+  api.post_json<Trial>("{visit}/trials", "\{}")
+}
+
+// She's slow in print under 37 pixels. The server is killed during every tenth trial, and she never
+// finishes that one.
+fn complete_visit_despite_kills(api: web.Client, edit server: exec.Child, visit: Url) {
   var seen = Set<Text>()
   loop {
-    trial = api.post_json<Trial>("/readers/{reader}/visits/{visit}/trials", "\{}")
+    trial = begin_trial(api, visit)
     if seen.has(trial.sentence) { panic("a sentence came twice") }
     seen.add(trial.sentence)
-
-    // The server is killed during every tenth trial, and she never finishes that one.
     if seen.size % 10 == 0 {
       _ = exec.stop(server, :kill, 0s)
       server = start()
@@ -103,36 +91,53 @@ fn main() {
     }
 
     reading_ms = if trial.print.font_px >= 37 { 4_000 } else { 8_000 }
-    progress = api.post_json<Visit>(
-      "/readers/{reader}/visits/{visit}/trials/{trial.id}/result",
-      json.encode(TrialResult { reading_ms, missed_words: 0 }),
-    )
-
-    if progress.is_complete { break }
+    result = json.encode(TrialResult { reading_ms, missed_words: 0 })
+    if api.post_json<Visit>("{visit}/trials/{trial.id}/result", result).is_complete { return }
   }
+}
 
-  devices = api.get_json<Settings>("/readers/{reader}/settings").devices
+fn check_settings(api: web.Client, reader: Reader) {
+  devices = api.get_json<Settings>("{reader.path}/settings").devices
   if devices.map(device => device.print.font_px) != [37, 34] { panic("her settings are wrong") }
   if devices[1].choice?.size.font_px != 35 { panic("her choice is wrong") }
+}
 
-  // A backup and a restore, as README.md has them.
-  next_visit =
-    api.post_json<Made>("/readers/{reader}/visits", json.encode(NewVisit { device_id })).id
+fn copy_folder(from: Path, to: Path) {
+  io.make_folders(to)
+  for name in io.list_names(from) { io.copy_file("{from}/{name}", "{to}/{name}") }
+}
+
+// A backup and a restore, as README.md has them.
+fn check_restore(api: web.Client, edit server: exec.Child, visit: Url) {
   _ = exec.stop(server, :term, 10s)
   copy_folder("data", "backup")
   server = start()
-  first = api.post_json<Trial>("/readers/{reader}/visits/{next_visit}/trials", "\{}").id
+  lost = begin_trial(api, visit).id
+
   _ = exec.stop(server, :term, 10s)
   io.rename("data", "lost")
   copy_folder("backup", "data")
   _ = exec.stop(start([exec.EnvVar { name: "AFTER_RESTORE", value: "1" }]), :kill, 0s)
   server = start()
-  trial = api.post_json<Trial>("/readers/{reader}/visits/{next_visit}/trials", "\{}")
-  if trial.id != (first + 3_782) % 226_981 { panic("the restore didn't skip 3,782 sentences") }
+  if begin_trial(api, visit).id != (lost + 3_782) % 226_981 {
+    panic("the restore didn't skip 3,782 sentences")
+  }
+}
 
-  // On Windows, :term is a kill.
+// On Windows, :term is a kill.
+fn check_clean_stop(server: exec.Child) {
   stopped = exec.stop(server, :term, 10s)
   if stopped is not :exited(0) and Process.system() is not :windows {
     panic("the server didn't stop cleanly")
   }
+}
+
+fn main() {
+  var server = start()
+  api = sign_in("/join")
+  reader = add_reader(api, add_largest_menus(api))
+  complete_visit_despite_kills(api, edit server, start_visit(api, reader))
+  check_settings(api, reader)
+  check_restore(api, edit server, start_visit(api, reader))
+  check_clean_stop(server)
 }
