@@ -1,40 +1,48 @@
 // Comfortable Print Finder: an HTTP service that runs timed reading trials, to find the print at
 // which a reader stays fluent. reading/ has the method, which does no input or output, state.stet
-// has the data, and access.stet says who may see it. The other modules have the routes.
+// has the data, and access.stet says who may see it. Most other modules have routes.
 //
-// What must never happen, and what stops it:
-// - A reader sees a sentence twice. `Deck.deal` never repeats, `State.rules` keeps her deck from
-//   going back, and the claims below let only a new trial turn a number into a sentence. A
-//   restore moves every deck on, and the same rules let no trial have a sentence that it skipped.
+// Below is what must never happen, and what stops it. `State.rules` covers every route.
+//
+// What would break SPEC.md's three promises:
+// 1. A reader sees a sentence twice. `Deck.deal` never repeats, `State.rules` keeps her deck from
+//    going back, and the claims below let only a new trial turn a number into a sentence. A
+//    restore moves every deck on, and the same rules let no trial have a sentence that it skipped.
+// 2. She's told a size that's smaller than one she read fluently. The claim on `Search` refuses
+//    that, and those in print.stet and advice.stet carry it to each device, rounded up.
+// 3. An interrupted trial counts against her. The claims below let only a result add a reading.
+//
+// Her sentences:
 // - She can guess print from phrases that she has just read. The order of the sentences and the
 //   size of a restore's skip keep them apart, which sentences.tests tries.
 // - Failed starts use up her sentences. `main` takes its port before it counts a restore.
-// - She's told a size that's smaller than one she read fluently. The claim on `Search` refuses
-//   that, and those in print.stet and advice.stet carry it to each device.
-// - She's told to set print that she never saw. The claims in trials.stet tie the print that's sent
-//   to the look that's saved, and a test in look.tests pins what each look's names mean.
-// - A screen that's too small for her passes for a change in her sight. The claims in trend.stet
-//   refuse a trend that hangs on the largest size shown, and one in visits.stet warns her of it.
-// - A screen that's too small for her shrinks or withdraws her settings. The claims in advice.stet
-//   take them from the earliest visit that no later one says anything against.
-// - Testing her in one device's colors spoils her other settings, or passes for a change in her
-//   sight. The claims in advice.stet pass over a side test, and those in trend.stet refuse a trend
-//   across colors.
-// - A bad start sends her home with nothing. A claim in staircase.stet keeps the search going.
-// - She's told to pick what her device doesn't have, what's too small, or a pair that she didn't
-//   read fluently. The claims in choice.stet refuse that, and give her a choice whenever there is
-//   one. Those in advice.stet tie it to the visit that's named and the menu that's saved.
-// - A device is left with a menu that's gone. `State.rules` refuses that, whichever route tries.
-// - An interrupted trial counts against her. The claims below let only a result add a reading.
-// - A reading is lost from its visit, or counted twice. `State.rules` refuses that, whichever route
-//   tries.
+//
+// Her readings:
+// - A reading is lost from its visit, or counted twice. `State.rules` refuses that.
 // - A correction touches another reading, or leaves a trial open whose reading would count for
 //   print that she wasn't shown. `State.rules` refuses those too.
 // - A slip still counts once it's corrected. no_trace.stet proves that the visit is then what the
 //   right numbers would have made it, and settings and comparisons are worked out from visits.
+// - A bad start sends her home with nothing. A claim in staircase.stet keeps the search going.
+//
+// What she's told:
+// - She's told to set print that she never saw. The claims in trials.stet tie the print that's sent
+//   to the look that's saved, and a test in look.tests pins what each look's names mean.
+// - A screen that's too small for her shrinks or withdraws her settings. The claims in advice.stet
+//   take them from the earliest visit that no later one says anything against.
+// - Testing her in one device's colors spoils her other settings. The claims in advice.stet and
+//   visit_picking.stet pass over a side test.
+// - A screen that's too small for her, or a change of colors, passes for a change in her sight. The
+//   claims in trend.stet refuse such a trend, and one in visits.stet warns her of the screen.
+// - She's told to pick what her device doesn't have, what's too small, or a pair that she didn't
+//   read fluently. The claims in choice.stet refuse that, and give her a choice whenever there is
+//   one. Those in advice.stet tie it to the visit that's named and the menu that's saved.
+// - A device is left with a menu that's gone. `State.rules` refuses that.
+//
+// A library's records:
 // - A library reads another's records. access.stet's claims refuse that, whichever route tries.
 //   privacy.stet and the two-worlds tests see that a refusal or a list doesn't give them away.
-// - A library changes another's records. `State.rules` refuses that, whichever route tries.
+// - A library changes another's records. `State.rules` refuses that.
 // - A stranger fills the memory that libraries need. The operator closes joining, and
 //   accounts.tests sees that no route then saves anything for a stranger.
 // - A helper who has left still gets in. A new password ends every login in the same change, which
