@@ -50,7 +50,7 @@ None.
 - Restores that an older build counted skip 1,000 each. If she hasn't been dealt a sentence since,
   they skip at least 3,782 in all.
 
-### Settings and comparisons
+### Settings
 - A visit has tested her size once the search for one has ended, even if she stopped before the
   spacings and schemes. If the source of her settings found no size, she gets none, since an older
   visit's may now be too small.
@@ -58,11 +58,6 @@ None.
 - A menu's pairs are compared by the average of her speeds in whole words a minute, over all her
   readings of each at her size, fluent or not. The average isn't rounded, and a tie goes to the pair
   that she read first.
-- Visits are compared by how large the print looked. The trend is `needs_larger` or
-  `manages_smaller` if one size is at least 40% larger than the other, and else `about_the_same`.
-  It's `unknown` if either visit found no size, or if they began in different colors. It's also
-  `unknown` if a visit has `may_need_larger`, unless that visit's size is already at least 40%
-  larger than the other's. `words_per_minute_change` is given even if the trend is `unknown`.
 
 ### Libraries and their records
 - Readers have no login. A person who is registered twice counts as two readers.

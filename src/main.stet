@@ -15,7 +15,8 @@
 // Her sentences:
 // - She can guess print from phrases that she has just read. The order of the sentences and the
 //   size of a restore's skip keep them apart, which sentences.tests tries.
-// - Failed starts use up her sentences. `main` takes its port before it counts a restore.
+// - Failed starts use up her sentences. `main` takes its port before it counts a restore, though
+//   it can't if STET_TAKE_OVER is set.
 //
 // Her readings:
 // - A reading is lost from its visit, or counted twice. `State.rules` refuses that.
